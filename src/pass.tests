@@ -1,0 +1,165 @@
+import ./plain { Lap }
+
+fn Lap.approach(self) -> Approach {
+  orbit = Orbit { periapsis: F32(@periapsis), apoapsis: F32(@apoapsis) }
+  Approach { orbit, drag: F32(@drag), log_density: F32(@density.ln()) }
+}
+
+fn Lap.layer(self) -> Layer { Layer { scale_height: F32(@scale_height), top: F32(@top) } }
+
+// Flies one approach in a given lane, and another in all the rest.
+fn fly_among(approach: Approach, at: Lane, others: Approach, layer: Layer) -> Departure {
+  var passes = Passes.new()
+  for lane in 0..lanes {
+    passes.plan(lane, if lane == at { approach } else { others }, layer)
+  }
+
+  passes.fly(layer)
+  passes.departure(at)
+}
+
+fn fly_alone(lap: Lap) -> Departure { fly_among(lap.approach(), 0, lap.approach(), lap.layer()) }
+
+fn is_between(value: F32, a: F64, b: F64, room: F64) -> Bool {
+  min(a, b) - room <= F64(value) <= max(a, b) + room
+}
+
+// A pass that nearly traps the craft magnifies any error, in the air as much as in the integrator.
+// So the tolerance is on the air: a pass has to fall between the plain integrator's passes through
+// air that's 0.3% thinner and 0.3% thicker. The meters on top of that allow for an F32's rounding.
+// The time, and the heating in a pass that takes off 1 km/s, hardly depend on the air, so they have
+// some room of their own.
+fn expect_agreement(lap: Lap) {
+  fast = fly_alone(lap)
+  thin = plain.fly(Lap { ..lap, density: lap.density * 0.997 }) else {
+    expect not lap.layer().lets_out(fast.orbit)
+    return
+  }
+
+  // On the very brink of a crash, either answer is within the tolerance.
+  thick = plain.fly(Lap { ..lap, density: lap.density * 1.003 }) else return
+  expect lap.layer().lets_out(fast.orbit)
+  expect is_between(fast.orbit.apoapsis, thin.apoapsis, thick.apoapsis, 0.001 + 2e-7 * lap.apoapsis)
+  expect is_between(fast.orbit.periapsis, thin.periapsis, thick.periapsis, 0.001)
+  expect is_between(fast.heating, thin.heating, thick.heating, 0.002 * thin.heating)
+  expect is_between(fast.seconds, thin.seconds, thick.seconds, 0.005 * thin.seconds)
+}
+
+const usual = Lap {
+  periapsis: 105.0,
+  apoapsis: 35000.0,
+  drag: 0.03,
+  density: 3e-8,
+  scale_height: 7.0,
+  top: 200.0,
+}
+
+test "passes agree with the plain integrator, from a graze to a crash" {
+  (periapsis, scale_height) = each((105.0, 7.0), (195.0, 7.0), (105.0, 40.0), (60.0, 2.0))
+  apoapsis = each(201.0, 450.0, 35000.0, 500000.0)
+  density = each(1e-10, 3e-8, 1e-6, 1e-5, 2e-5, 1e-3)
+  expect_agreement(Lap { ..usual, periapsis, apoapsis, density, scale_height })
+}
+
+// Spreads a byte over a range, evenly in the logarithm, and rounds it to an F32.
+fn between(low: F64, high: F64, at: u8) -> F64 { F64(F32(low * (high / low).pow(F64(at) / 255.0))) }
+
+test "generated passes agree with the plain integrator" (draws: [u8; 6]) {
+  top = between(150.0, 400.0, draws[0])
+  expect_agreement(Lap {
+    periapsis: F64(F32(top - between(1.0, 140.0, draws[1]))),
+    apoapsis: F64(F32(top + between(1.0, 499000.0, draws[2]))),
+    drag: between(0.001, 1.0, draws[3]),
+    density: between(1e-11, 1e-5, draws[4]),
+    scale_height: between(1.0, 50.0, draws[5]),
+    top,
+  })
+}
+
+test "an ordinary pass is far closer than the tolerance" {
+  lap = Lap { ..usual, apoapsis: each(450.0, 3000.0, 35000.0) }
+  fast = fly_alone(lap)
+  slow = plain.fly(lap) else panic("it doesn't crash")
+  expect F64(fast.orbit.apoapsis).is_near(slow.apoapsis, 1e-4 * (lap.apoapsis - slow.apoapsis))
+  expect F64(fast.heating).is_near(slow.heating, 1e-4 * slow.heating)
+  expect F64(fast.seconds).is_near(slow.seconds, 2e-4 * slow.seconds)
+}
+
+test "a nearly round orbit swings around, which shortens its lap" {
+  expect_agreement(Lap { ..usual, periapsis: 199.0, apoapsis: 201.0, drag: 0.001, density: 7e-9 })
+}
+
+test "a light craft that barely dips in is hottest where it meets the air" {
+  expect_agreement(Lap { ..usual, periapsis: 199.0, apoapsis: 3000.0, drag: 0.5, density: 5e-7 })
+  expect_agreement(Lap { ..usual, periapsis: 199.0, drag: 1.0, density: 1e-6, scale_height: 40.0 })
+}
+
+test "a pass that nearly traps the craft, in very shallow air" {
+  expect_agreement(Lap {
+    periapsis: 147.25,
+    apoapsis: 5020.0,
+    drag: 0.085,
+    density: 4.4e-6,
+    scale_height: 1.08,
+    top: 150.0,
+  })
+}
+
+test "passes that are so hard that they're hottest well before the periapsis" {
+  expect_agreement(Lap {
+    periapsis: 133.375,
+    apoapsis: 71000.0,
+    drag: 0.28,
+    density: 2.73e-6,
+    scale_height: 1.634,
+    top: 150.0,
+  })
+
+  expect_agreement(Lap {
+    periapsis: 139.5625,
+    apoapsis: 52000.0,
+    drag: 0.177,
+    density: 5.2e-6,
+    scale_height: 1.047,
+    top: 150.0,
+  })
+}
+
+test "a pass that ends in dense air, partway through a step" {
+  expect_agreement(Lap {
+    periapsis: 364.66190,
+    apoapsis: 21998.838,
+    drag: 0.3771122,
+    density: 2.5118865e-7,
+    scale_height: 42.235836,
+    top: 370.38269,
+  })
+}
+
+test "a pass that only just climbs out of nearly uniform air" {
+  expect_agreement(Lap {
+    periapsis: 221.125,
+    apoapsis: 242.5,
+    drag: 0.0015,
+    density: 1.03e-8,
+    scale_height: 26.25,
+    top: 239.75,
+  })
+}
+
+test "a pass at the very top of the air changes nothing" {
+  lap = Lap { ..usual, periapsis: 200.0 }
+  expect fly_alone(lap).orbit == lap.approach().orbit
+}
+
+test "air that overflows an F32 is a crash" {
+  lap = Lap { ..usual, density: each(1.0, 1e20, 1e38, 1e100) }
+  expect not lap.layer().lets_out(fly_alone(lap).orbit)
+}
+
+test "a pass is the same in any lane, whatever happens beside it" {
+  lap = Lap { ..usual, periapsis: each(105.0, 199.0) }
+  others = Lap { ..usual, density: each(1e-5, 1e100) }
+  at = each(0, 7, lanes - 1)
+  expect fly_among(lap.approach(), at, others.approach(), lap.layer()) == fly_alone(lap)
+}
