@@ -1,0 +1,114 @@
+// The rules of one campaign, a lap at a time. A lap runs from apoapsis to apoapsis: a braking pass,
+// and then a burn if one is called for. All of this is inlined into the fleet's vector loops.
+import ./air { Weather }
+import ./mission { Mission }
+import ./orbit { Orbit }
+import ./pass { Approach, Departure, Layer }
+
+pub const seconds_per_week: F32 = 604_800.0
+const standard_gravity: F32 = 0.00980665  // km/s²
+
+// One pass's heating is partly chance, so a correction only goes this far toward the band's middle.
+const correction_gain: F32 = 0.5
+
+// The peak heating that each pass aims for, in W/cm².
+pub data Band { low: F32, high: F32 } where 0.0 < low < high
+
+pub inline fn Band.has(self, heating: F32) -> Bool { (@low <= heating) & (heating <= @high) }
+
+// The air's uncertainty is a factor, so this is the geometric mean.
+pub inline fn Band.middle(self) -> F32 { @low.sqrt() * @high.sqrt() }
+
+pub type Ending = finished | overheated | out_of_fuel | crashed | out_of_time
+
+pub data Campaign {
+  orbit: Orbit,
+  weather: Weather,
+  seconds: F32 = 0.0,
+  fuel_used: F32 = 0.0,  // kg
+  ending: Ending? = none,
+}
+
+pub fn Campaign.new(mission: Mission, seed: Int, number: Int) -> Campaign {
+  plan = mission.plan
+  orbit = Orbit { periapsis: plan.start_periapsis_km, apoapsis: plan.start_apoapsis_km }
+  Campaign { orbit, weather: Weather.new(mission.air, seed, number) }
+}
+
+pub inline fn layer_of(mission: Mission) -> Layer {
+  Layer { scale_height: mission.air.scale_height_km, top: mission.air.top_km }
+}
+
+pub inline fn Campaign.approach(self, mission: Mission) -> Approach {
+  craft = mission.craft
+  Approach {
+    orbit: @orbit,
+    drag: 0.5 * craft.drag_coefficient * craft.area_m2 / (craft.mass_kg - @fuel_used),
+    log_density: mission.air.log_density(@orbit.periapsis) + @weather.log_factor(),
+  }
+}
+
+// Returns the campaign as it is after a lap whose pass went as `flown` says.
+pub inline fn Campaign.after_lap(self, flown: Departure, mission: Mission, band: Band) -> Campaign {
+  claim if @ending is not none { identical(result, self) }
+
+  // A pass that's over the heating limit is always the last, and is never called a success.
+  claim if @ending is none and not (flown.heating <= mission.craft.heating_limit_w_cm2) {
+    result.ending is some(:overheated | :crashed)
+  }
+
+  // A finished craft is in its target orbit, clear of the air, and got there in time.
+  claim if @ending is none and result.ending is some(:finished) {
+    result.orbit.periapsis == mission.air.top_km
+      and mission.air.top_km <= result.orbit.apoapsis <= mission.plan.target_apoapsis_km
+      and result.seconds <= mission.plan.max_weeks * 604_800.0
+  }
+
+  // No craft burns fuel that it doesn't have.
+  claim if @fuel_used <= mission.craft.fuel_kg { result.fuel_used <= mission.craft.fuel_kg }
+
+  seconds = @seconds + flown.seconds
+  has_arrived = flown.orbit.apoapsis <= mission.plan.target_apoapsis_km
+  periapsis = if has_arrived {
+    mission.air.top_km
+  } else {
+    corrected_periapsis(flown, mission, band)
+  }
+
+  fuel_used = @fuel_used + @fuel_for(flown.orbit.burn_to(periapsis), mission)
+
+  if @ending is not none {
+    self
+  } else if not layer_of(mission).lets_out(flown.orbit) {
+    Campaign { ..self, ending: :crashed }
+  } else if not (flown.heating <= mission.craft.heating_limit_w_cm2) {
+    Campaign { ..self, ending: :overheated }
+  } else if not (seconds <= mission.plan.max_weeks * seconds_per_week) {
+    Campaign { ..self, ending: :out_of_time }
+  } else if not (fuel_used <= mission.craft.fuel_kg) {
+    Campaign { ..self, ending: :out_of_fuel }
+  } else {
+    Campaign {
+      orbit: Orbit { periapsis, apoapsis: flown.orbit.apoapsis },
+      weather: @weather.next(mission.air),
+      seconds,
+      fuel_used,
+      ending: if has_arrived { :finished } else { none },
+    }
+  }
+}
+
+// Returns the periapsis for the next pass: higher after one that was too hot for the band, lower
+// after one that was too cool, and otherwise where it is.
+inline fn corrected_periapsis(flown: Departure, mission: Mission, band: Band) -> F32 {
+  limit = mission.plan.max_correction_km
+  wanted = correction_gain * mission.air.scale_height_km * (flown.heating / band.middle()).ln()
+  lift = if band.has(flown.heating) { 0.0 } else { min(max(wanted, -limit), limit) }
+  min(flown.orbit.periapsis + lift, mission.air.top_km)
+}
+
+// The rocket equation. The burn is in km/s, and the fuel in kg.
+inline fn Campaign.fuel_for(self, burn: F32, mission: Mission) -> F32 {
+  exhaust_speed = mission.craft.specific_impulse_s * standard_gravity
+  (@fuel_used - mission.craft.mass_kg) * (-burn / exhaust_speed).expm1()
+}
