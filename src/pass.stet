@@ -79,7 +79,7 @@ pub type Passes {
   after_peak: Row = zeros,
 }
 
-const zeros: Row = [0.0; lanes]
+pub const zeros: Row = [0.0; lanes]
 
 pub inline fn Passes.new() -> Passes { Passes {} }
 
@@ -119,7 +119,11 @@ pub inline fn Passes.fly(edit self, layer: Layer) {
     for lane in 0..lanes { @take_step(lane, 1.0, layer) }
   }
 
-  var is_inside = [u32(1); lanes]
+  var is_inside = [u32(0); lanes]
+  for lane in 0..lanes {
+    is_inside[lane] = if @edge[lane] < 0.0 { 1 } else { 0 }
+  }
+
   loop {
     var any_inside: u32 = 0
     for lane in 0..lanes {
@@ -170,7 +174,7 @@ inline fn Passes.steps_to_edge(self, lane: Lane) -> F32 {
   depth = offset - @edge[lane]
   curve = @w(lane) - 1.0 - offset
   angle = 2.0 * depth / (max(slope * slope - 2.0 * curve * depth, 0.0).sqrt() - slope)
-  if @step[lane] == 0.0 { 0.0 } else if slope < 0.0 { angle / @step[lane] } else { F32.infinity() }
+  if slope < 0.0 { angle / @step[lane] } else { F32.infinity() }
 }
 
 // A step whose share is 0 leaves the lane's departure exactly as it was, so a lane can wait for

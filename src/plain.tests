@@ -58,10 +58,8 @@ fn Lap.step_time(self, state: State) -> F64 {
 // Returns none if the craft turns back down before it has left the air, or its orbit meets the
 // ground.
 pub fn fly(lap: Lap) -> Flown? {
-  low = radius + lap.periapsis * 1000.0
-  high = radius + lap.apoapsis * 1000.0
-  speed = (gravity * (2.0 / high - 2.0 / (low + high))).sqrt()
-  var state = State { x: high, y: 0.0, vx: 0.0, vy: speed }
+  speed = apoapsis_speed(lap.periapsis, lap.apoapsis)
+  var state = State { x: radius + lap.apoapsis * 1000.0, y: 0.0, vx: 0.0, vy: speed }
   var seconds = 0.0, heating = 0.0
   loop {
     time = lap.step_time(state)
@@ -84,4 +82,11 @@ pub fn fly(lap: Lap) -> Flown? {
     state = next
     seconds += time
   }
+}
+
+// In m/s, by vis-viva.
+pub fn apoapsis_speed(periapsis: F64, apoapsis: F64) -> F64 {
+  low = radius + periapsis * 1000.0
+  high = radius + apoapsis * 1000.0
+  (gravity * (2.0 / high - 2.0 / (low + high))).sqrt()
 }

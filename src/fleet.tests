@@ -1,0 +1,94 @@
+import ./plain
+import ./samples
+
+const band = Band { low: 0.12, high: 0.3 }
+
+// The example, cut short to some 15 laps.
+fn short_mission(edits: [(Str, Str)]) -> Mission {
+  text = samples.edited_json([("35000", "1000"), ("125", "110")][..] + edits)
+  mission.read(text) catch _ { panic("the edits are valid") }
+}
+
+// Tight enough that all of overheating, the fuel and the deadline end some campaigns.
+fn tight_mission() -> Mission {
+  short_mission([("0.6", "0.35"), (`"fuel_kg": 25`, `"fuel_kg": 11.8`), ("36", "0.15")])
+}
+
+test "each campaign is flown once, however many there are" {
+  count: Size = each(0, 1, lanes - 1, lanes, lanes + 1, 3 * lanes + 5)
+  numbers = fly(tight_mission(), band, 1, 100, count).map(it => it.number)
+  expect numbers.sorted() == List.filled_by(count, i => 100 + i)
+}
+
+test "a campaign ends exactly the same alone as in a crowd" {
+  crowd = fly(tight_mission(), band, 7, 0, 2 * lanes + 3)
+  for outcome in crowd {
+    number = Size.of(outcome.number) else panic("the numbers start at 0")
+    expect fly(tight_mission(), band, 7, number, 1) == [outcome]
+  }
+
+  for ending in [Ending.finished, :overheated, :out_of_fuel, :out_of_time] {
+    expect crowd.any(it => it.ending == ending)
+  }
+}
+
+test "a craft that's too light for its band crashes" {
+  feather = short_mission([(`"area_m2": 25`, `"area_m2": 25000`)])
+  expect fly(feather, band, 1, 0, 20).all(it => it.ending == :crashed)
+}
+
+test "a craft that digs for air and finds none hits the ground" {
+  vacuum = short_mission([("2e-8", "1e-20"), (`_km": 1000`, `_km": 100000`)])
+  expect fly(vacuum, band, 1, 0, 2).all(it => it.ending == :crashed)
+}
+
+// A campaign as README.md describes it, in F64, on the plain integrator. It shares only the
+// weather.
+fn plain_campaign(given: Mission, seed: Int, number: Int) -> (Ending, F64, F64) {
+  (craft, air, plan) = (given.craft, given.air, given.plan)
+  (scale_height, top) = (F64(air.scale_height_km), F64(air.top_km))
+  var weather = Weather.new(air, seed, number)
+  var periapsis = F64(plan.start_periapsis_km), apoapsis = F64(plan.start_apoapsis_km)
+  var mass = F64(craft.mass_kg), seconds = 0.0
+  loop {
+    drag = F64(craft.drag_coefficient) * F64(craft.area_m2) / (2.0 * mass)
+    median = F64(air.density_kg_m3) * ((F64(air.at_altitude_km) - periapsis) / scale_height).exp()
+    density = median * F64(weather.log_factor()).exp()
+    lap = plain.Lap { periapsis, apoapsis, drag, density, scale_height, top }
+    flown = plain.fly(lap) else return (:crashed, 0.0, 0.0)
+    if flown.heating > F64(craft.heating_limit_w_cm2) { return (:overheated, 0.0, 0.0) }
+    seconds += flown.seconds
+    if seconds > F64(plan.max_weeks) * 7.0 * 86400.0 { return (:out_of_time, 0.0, 0.0) }
+
+    (periapsis, apoapsis) = (flown.periapsis, flown.apoapsis)
+    has_arrived = apoapsis <= F64(plan.target_apoapsis_km)
+    if has_arrived {
+      periapsis = top
+    } else if flown.heating < F64(band.low) or flown.heating > F64(band.high) {
+      whole_way = scale_height * (flown.heating / F64(band.low * band.high).sqrt()).ln()
+      limit = F64(plan.max_correction_km)
+      periapsis += (whole_way / 2.0).clamp(-limit, limit)
+    }
+
+    burn =
+      plain.apoapsis_speed(periapsis, apoapsis) - plain.apoapsis_speed(flown.periapsis, apoapsis)
+    mass /= (burn.abs() / (9.80665 * F64(craft.specific_impulse_s))).exp()
+    fuel_used = F64(craft.mass_kg) - mass
+    if fuel_used > F64(craft.fuel_kg) { return (:out_of_fuel, 0.0, 0.0) }
+    if has_arrived { return (:finished, seconds, fuel_used) }
+    weather = weather.next(air)
+  }
+}
+
+test "whole campaigns agree with a plain model" {
+  set_time_limit(120s)
+  (given, count) = each((tight_mission(), 24), (samples.orbiter(), 1))
+  for outcome in fly(given, band, 7, 0, count) {
+    (ending, seconds, fuel_used) = plain_campaign(given, 7, outcome.number)
+    expect outcome.ending == ending
+    if ending == :finished {
+      expect F64(outcome.seconds).is_near(seconds, 1e-4 * seconds)
+      expect F64(outcome.fuel_used).is_near(fuel_used, 1e-3 * fuel_used)
+    }
+  }
+}
