@@ -1,18 +1,7 @@
 import ./plain
-import ./samples
+import ./samples { short_mission, tight_mission }
 
 const band = Band { low: 0.12, high: 0.3 }
-
-// The example, cut short to some 15 laps.
-fn short_mission(edits: [(Str, Str)]) -> Mission {
-  text = samples.edited_json([("35000", "1000"), ("125", "110")][..] + edits)
-  mission.read(text) catch _ { panic("the edits are valid") }
-}
-
-// Tight enough that all of overheating, the fuel and the deadline end some campaigns.
-fn tight_mission() -> Mission {
-  short_mission([("0.6", "0.35"), (`"fuel_kg": 25`, `"fuel_kg": 11.8`), ("36", "0.15")])
-}
 
 test "each campaign is flown once, however many there are" {
   count: Size = each(0, 1, lanes - 1, lanes, lanes + 1, 3 * lanes + 5)

@@ -17,3 +17,14 @@ pub fn edited_json(edits: [(Str, Str)]) -> List<u8> {
 pub fn orbiter() -> Mission {
   mission.read(orbiter_json) catch _ { panic("the example is valid") }
 }
+
+// The example, cut short to some 15 laps.
+pub fn short_mission(edits: [(Str, Str)]) -> Mission {
+  text = edited_json([("35000", "1000"), ("125", "110")][..] + edits)
+  mission.read(text) catch _ { panic("the edits are valid") }
+}
+
+// Tight enough that all of overheating, the fuel and the deadline end some campaigns.
+pub fn tight_mission() -> Mission {
+  short_mission([("0.6", "0.35"), (`"fuel_kg": 25`, `"fuel_kg": 11.8`), ("36", "0.15")])
+}
