@@ -1,6 +1,7 @@
 // The rules of one campaign, a lap at a time. A lap runs from apoapsis to apoapsis: a braking pass,
 // and then a burn if one is called for. All of this is inlined into the fleet's vector loops.
 import ./air { Weather }
+import ./bands { Band }
 import ./mission { Mission }
 import ./orbit { Orbit }
 import ./pass { Approach, Departure, Layer }
@@ -10,14 +11,6 @@ const standard_gravity: F32 = 0.00980665  // km/s²
 
 // One pass's heating is partly chance, so a correction only goes this far toward the band's middle.
 const correction_gain: F32 = 0.5
-
-// The peak heating that each pass aims for, in W/cm².
-pub data Band { low: F32, high: F32 } where 0.0 < low < high
-
-pub inline fn Band.has(self, heating: F32) -> Bool { (@low <= heating) & (heating <= @high) }
-
-// The air's uncertainty is a factor, so this is the geometric mean.
-pub inline fn Band.middle(self) -> F32 { @low.sqrt() * @high.sqrt() }
 
 pub type Ending = finished | overheated | out_of_fuel | crashed | out_of_time
 

@@ -2,7 +2,7 @@
 import ./campaign { Ending }
 import ./trial { Tally, Trial }
 
-type FourPlaces = Decimal(4)
+pub type FourPlaces = Decimal(4)
 
 // Its units are millionths, so that a share is compared exactly.
 pub type Percent = FourPlaces where 0 <= it <= 100, "must be a percentage from 0 to 100"

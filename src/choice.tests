@@ -1,4 +1,4 @@
-import ./campaign { Band }
+import ./bands { Band }
 
 fn trial_of(finished: Size, overheated: Size, weeks: F64, fuel: F64 = 10.0) -> Trial {
   (total_weeks, total_fuel) = (weeks * F64(finished), fuel * F64(finished))

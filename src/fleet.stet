@@ -1,6 +1,7 @@
 // Flies many campaigns side by side, one in each SIMD lane.
 import ./air { Weather }
-import ./campaign { Band, Campaign, Ending, layer_of }
+import ./bands { Band }
+import ./campaign { Campaign, Ending, layer_of }
 import ./mission { Mission }
 import ./orbit { Orbit }
 import ./pass { Lane, Passes, Row, lanes, zeros }
@@ -65,13 +66,13 @@ simd fn Fleet.fly_lap(edit self, mission: Mission, band: Band) {
 
 // Flies the `count` campaigns that are numbered from `first`, and returns them as they end. A lane
 // takes up the next campaign as soon as it's free, so that a long one doesn't hold up the rest.
-pub fn fly(mission: Mission, band: Band, seed: Int, first: Size, count: Size) -> List<Outcome> {
+pub fn fly(mission: Mission, band: Band, seed: Int, first: Int, count: Size) -> List<Outcome> {
   // Every lane does the arithmetic, so one that never gets a campaign still needs a real orbit.
   var fleet = Fleet {}
   idle = Campaign { ..Campaign.new(mission, seed, first), ending: :out_of_time }
   for lane in 0..lanes { fleet.set(lane, idle) }
 
-  var numbers: [Int?; lanes] = [none; lanes], next: Int = first, outcomes = List<Outcome>()
+  var numbers: [Int?; lanes] = [none; lanes], next = first, outcomes = List<Outcome>()
   loop {
     for lane in 0..lanes {
       ending = fleet.ending[lane] else continue

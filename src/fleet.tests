@@ -12,8 +12,7 @@ test "each campaign is flown once, however many there are" {
 test "a campaign ends exactly the same alone as in a crowd" {
   crowd = fly(tight_mission(), band, 7, 0, 2 * lanes + 3)
   for outcome in crowd {
-    number = Size.of(outcome.number) else panic("the numbers start at 0")
-    expect fly(tight_mission(), band, 7, number, 1) == [outcome]
+    expect fly(tight_mission(), band, 7, outcome.number, 1) == [outcome]
   }
 
   for ending in [Ending.finished, :overheated, :out_of_fuel, :out_of_time] {

@@ -26,7 +26,7 @@ const planned_steps = 25
 const depth_in_scale_heights: F32 = 10.0
 
 // Turns kg/m³ × (km/s)³ into the heating ½ρv³, in W/cm².
-pub const heating_factor: F32 = 5e4
+const heating_factor: F32 = 5e4
 
 // The air's density falls by a factor of e in each scale height, and there's none above the top.
 // Both are in km.

@@ -1,6 +1,7 @@
 // Flies one band through many atmospheres, on all cores, and adds up how its campaigns ended.
 import parallel
-import ./campaign { Band, Ending, seconds_per_week }
+import ./bands { Band }
+import ./campaign { Ending, seconds_per_week }
 import ./fleet { Outcome }
 import ./mission { Mission }
 
@@ -81,7 +82,9 @@ fn Tally.join(edit self, other: Tally) {
 
 pub data Trial { band: Band, tally: Tally }
 
-pub fn run(mission: Mission, band: Band, seed: Int, campaigns: Size) -> Trial {
+pub fn run(mission: Mission, band: Band, seed: Int, campaigns: Int) -> Trial {
+  require campaigns >= 0
+
   tally = parallel.fold(
     campaigns.ceil_div(batch_size),
     max_parts,

@@ -1,0 +1,41 @@
+// Heating bands.
+
+// The peak heating that each pass aims for, in W/cm².
+pub data Band { low: F32, high: F32 } where 0.0 < low < high
+
+pub inline fn Band.has(self, heating: F32) -> Bool { (@low <= heating) & (heating <= @high) }
+
+// The air's uncertainty is a factor, so this is the geometric mean.
+pub inline fn Band.middle(self) -> F32 { @low.sqrt() * @high.sqrt() }
+
+pub Band is Shown {
+  fn text(self) -> Text { "{@low}:{@high}" }
+}
+
+pub Band is FromText {
+  misfit = "must be LOW:HIGH in W/cm², with 0 < LOW < HIGH"
+
+  fn read(text: Str) -> Band? {
+    (before, some(after)) = text.cut(':') else return none
+    (low, high) = (try before.to_f32(), try after.to_f32())
+    if 0.0 < low < high and high.is_finite() { Band { low, high } } else { none }
+  }
+}
+
+// The bands to compare if none are given. Their tops run from 20% to 80% of the heating limit, and
+// each has a wide band below it, which saves fuel, and a narrow one, which saves time.
+pub fn spread_below(limit: F32) -> List<Band> {
+  var all = List<Band>()
+  for tenths in 2..=8 {
+    high = F64(limit) * F64(tenths) / 10.0
+    for low in [high / 4.0, high / 2.0] { all.push(Band { low: tidy(low), high: tidy(high) }) }
+  }
+
+  all
+}
+
+// Rounds to three digits, so that a band is easy to read and to type in again.
+fn tidy(heating: F64) -> F32 {
+  scale = 10.0.pow(2.0 - heating.log10().floor())
+  F32((heating * scale).round() / scale)
+}

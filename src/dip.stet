@@ -1,0 +1,34 @@
+// Turns a heating into an altitude. That takes the integrator, because on a small orbit the drag
+// pulls a craft well below its planned periapsis.
+import ./air { Weather }
+import ./campaign { Campaign, layer_of }
+import ./mission { Mission }
+import ./orbit { Orbit }
+import ./pass { Passes, lanes }
+
+// Returns the lowest periapsis at which a pass through the median air neither crashes nor goes over
+// this heating. It's the top of the air if every pass would.
+pub fn lowest(heating: F32, apoapsis: F32, mission: Mission) -> F32 {
+  var low: F32 = 0.0, high: F32 = mission.air.top_km
+  for _ in 0..20 {
+    periapsis = 0.5 * (low + high)
+    if stays_under(heating, Orbit { periapsis, apoapsis }, mission) {
+      high = periapsis
+    } else {
+      low = periapsis
+    }
+  }
+
+  high
+}
+
+fn stays_under(heating: F32, orbit: Orbit, mission: Mission) -> Bool {
+  median = Weather { key: 0, counter: 0, bias: 0.0, scatter: 0.0 }
+  approach = Campaign { orbit, weather: median }.approach(mission)
+  layer = layer_of(mission)
+  var passes = Passes.new()
+  for lane in 0..lanes { passes.plan(lane, approach, layer) }
+  passes.fly(layer)
+  flown = passes.departure(0)
+  layer.lets_out(flown.orbit) and flown.heating <= heating
+}

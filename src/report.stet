@@ -1,0 +1,98 @@
+// Words the comparison of the bands, and the recommendation.
+import unicode { Align }
+import ./bands { Band }
+import ./campaign { Ending }
+import ./choice { Percent }
+import ./dip
+import ./mission { Mission }
+import ./trial { Tally, Trial }
+
+// `best` is the position of the trial to recommend.
+pub fn text(mission: Mission, trials: [Trial], best: Size?, allowed: Percent) -> Text {
+  limit = "{allowed.text().without_trailing_zeros()}%"
+  table = comparison(trials, best, allowed)
+  chosen = trials[best else return "{table}\n{refusal(trials, limit)}"]
+  "{table}\n{recommendation(chosen, allowed, limit)}\n{corridor(mission, chosen.band)}"
+}
+
+fn comparison(trials: [Trial], best: Size?, allowed: Percent) -> Text {
+  var rows: List<List<Text>> = [
+    ["band", "weeks", "weeks", "fuel kg", "fuel kg", "", "over-", "out of", "", "out of"],
+    ["W/cm²", "mean", "worst", "mean", "worst", "finished", "heated", "fuel", "crashed", "time"],
+  ]
+
+  for at, Trial { band, tally } in trials {
+    var row: List<Text> = ["{band}"]
+    for number in [tally.mean_weeks(), tally.most_weeks, tally.mean_fuel(), tally.most_fuel] {
+      row.push(if tally.finished == 0 { "-" } else { amount(number) })
+    }
+
+    for ending in Ending.all { row.push(share(tally.count(ending), tally.flown())) }
+    if best == at { row.push("recommended") }
+    if not choice.is_acceptable(tally, allowed) { row.push("too risky") }
+    rows.push(row)
+  }
+
+  unicode.format_table(rows, [Align.left][..] + List.filled(9, Align.right))
+}
+
+// A small craft burns grams, so a number under 1 gets more places.
+fn amount(number: F64) -> Text {
+  number.to_fixed(if number < 1.0 { 3 } else { 1 })
+}
+
+// Rounding never hides a failure, by showing a few campaigns as none or nearly all as all.
+fn share(count: Int, of: Int) -> Text {
+  if count == 0 { return "0" }
+  if count == of { return "100%" }
+  percent = 100.0 * F64(count) / F64(of)
+  if percent < 0.01 {
+    "<0.01%"
+  } else if percent > 99.99 {
+    ">99.99%"
+  } else {
+    "{percent.to_fixed(2)}%"
+  }
+}
+
+fn refusal(trials: [Trial], limit: Str) -> Text {
+  if trials.all(it => it.tally.finished == 0) {
+    "No band is recommended: no campaign finished.\n"
+  } else {
+    "No band is recommended: each failed in more than the allowed {limit} of its campaigns.\n"
+  }
+}
+
+fn recommendation(chosen: Trial, allowed: Percent, limit: Str) -> Text {
+  Trial { band, tally } = chosen
+  var lines = "Recommended: keep each pass's peak heating from {band.low} to {band.high} W/cm².\n"
+  lines.add("That takes {amount(tally.mean_weeks())} weeks ")
+  lines.add("and {amount(tally.mean_fuel())} kg of fuel on average.\n")
+  lines.add("It failed in {tally.failed().with_commas()} of {tally.flown().with_commas()} ")
+  lines.add("campaigns, and {limit} may fail.\n")
+
+  ceiling = choice.failure_ceiling(tally)
+  if ceiling * 10_000.0 > F64(allowed.units) and allowed < 100 {
+    rounded_up = (ceiling * 1000.0).ceil() / 1000.0
+    lines.add("Careful: with this many campaigns, its true share may be up to {rounded_up}%.\n")
+  }
+
+  lines
+}
+
+fn corridor(mission: Mission, band: Band) -> Text {
+  (start, target) = (mission.plan.start_apoapsis_km, mission.plan.target_apoapsis_km)
+  var rows: List<List<Text>> = [["apoapsis", "no higher than", "no lower than", "fails below"]]
+  for quarters in 0..=4 {
+    apoapsis = start * (target / start).pow(F32(quarters) / 4.0)
+    var row: List<Text> = [apoapsis.to_fixed(0)]
+    for heating in [band.low, band.high, mission.craft.heating_limit_w_cm2] {
+      row.push(dip.lowest(heating, apoapsis, mission).to_fixed(1))
+    }
+
+    rows.push(row)
+  }
+
+  table = unicode.format_table(rows, List.filled(4, Align.right))
+  "How low to dip, in km, if the air is at its median:\n{table}"
+}
