@@ -14,13 +14,29 @@ const correction_gain: F32 = 0.5
 
 pub type Ending = finished | overheated | out_of_fuel | crashed | out_of_time
 
+// An `Ending?` as a number, since a loop that holds a variant isn't vectorized.
+pub type Status = u32 where it <= 5
+pub const flying: Status = 0
+
+pub inline fn Ending.status(self) -> Status {
+  claim ending_of(result) == self
+
+  u32(Int(self) + 1)
+}
+
+pub fn ending_of(status: Status) -> Ending? {
+  if status == flying { none } else { Ending.all[Int(status) - 1] }
+}
+
 pub data Campaign {
   orbit: Orbit,
   weather: Weather,
   seconds: F32 = 0.0,
   fuel_used: F32 = 0.0,  // kg
-  ending: Ending? = none,
+  status: Status = flying,
 }
+
+pub fn Campaign.ending(self) -> Ending? { ending_of(@status) }
 
 pub fn Campaign.new(mission: Mission, seed: Int, number: Int) -> Campaign {
   plan = mission.plan
@@ -43,15 +59,15 @@ pub inline fn Campaign.approach(self, mission: Mission) -> Approach {
 
 // Returns the campaign as it is after a lap whose pass went as `flown` says.
 pub inline fn Campaign.after_lap(self, flown: Departure, mission: Mission, band: Band) -> Campaign {
-  claim if @ending is not none { identical(result, self) }
+  claim if @ending() is not none { identical(result, self) }
 
   // A pass that's over the heating limit is always the last, and is never called a success.
-  claim if @ending is none and not (flown.heating <= mission.craft.heating_limit_w_cm2) {
-    result.ending is some(:overheated | :crashed)
+  claim if @ending() is none and not (flown.heating <= mission.craft.heating_limit_w_cm2) {
+    result.ending() is some(:overheated | :crashed)
   }
 
   // A finished craft is in its target orbit, clear of the air, and got there in time.
-  claim if @ending is none and result.ending is some(:finished) {
+  claim if @ending() is none and result.ending() is some(:finished) {
     result.orbit.periapsis == mission.air.top_km
       and mission.air.top_km <= result.orbit.apoapsis <= mission.plan.target_apoapsis_km
       and result.seconds <= mission.plan.max_weeks * 604_800.0
@@ -70,25 +86,30 @@ pub inline fn Campaign.after_lap(self, flown: Departure, mission: Mission, band:
 
   fuel_used = @fuel_used + @fuel_for(flown.orbit.burn_to(periapsis), mission)
 
-  if @ending is not none {
-    self
-  } else if not layer_of(mission).lets_out(flown.orbit) {
-    Campaign { ..self, ending: :crashed }
-  } else if not (flown.heating <= mission.craft.heating_limit_w_cm2) {
-    Campaign { ..self, ending: :overheated }
-  } else if not (seconds <= mission.plan.max_weeks * seconds_per_week) {
-    Campaign { ..self, ending: :out_of_time }
-  } else if not (fuel_used <= mission.craft.fuel_kg) {
-    Campaign { ..self, ending: :out_of_fuel }
-  } else {
-    Campaign {
-      orbit: Orbit { periapsis, apoapsis: flown.orbit.apoapsis },
-      weather: @weather.next(mission.air),
-      seconds,
-      fuel_used,
-      ending: if has_arrived { :finished } else { none },
-    }
+  orbit = Orbit { periapsis, apoapsis: flown.orbit.apoapsis }
+  weather = @weather.next(mission.air)
+
+  // Each of these outranks the ones above it.
+  var status = if has_arrived { Ending.finished.status() } else { flying }
+  if not (fuel_used <= mission.craft.fuel_kg) { status = Ending.out_of_fuel.status() }
+  if not (seconds <= mission.plan.max_weeks * seconds_per_week) {
+    status = Ending.out_of_time.status()
   }
+
+  if not (flown.heating <= mission.craft.heating_limit_w_cm2) {
+    status = Ending.overheated.status()
+  }
+
+  if not layer_of(mission).lets_out(flown.orbit) { status = Ending.crashed.status() }
+
+  went_well = (status == flying) | (status == Ending.finished.status())
+  next = if went_well {
+    Campaign { orbit, weather, seconds, fuel_used, status }
+  } else {
+    Campaign { ..self, status }
+  }
+
+  if @status == flying { next } else { self }
 }
 
 // Returns the periapsis for the next pass: higher after one that was too hot for the band, lower

@@ -14,7 +14,7 @@ fn after(campaign: Campaign, apoapsis: F32, heating: F32) -> Campaign {
 
 test "a pass inside the band, or on its edge, needs no burn" {
   next = after(fresh(), 9000.0, each(0.1, 0.25, 0.4))
-  expect next.ending is none
+  expect next.ending() is none
   expect next.orbit == Orbit { periapsis: 105.0, apoapsis: 9000.0 }
   expect next.fuel_used == 0.0
   expect next.seconds == 7000.0
@@ -40,28 +40,28 @@ test "a correction never lifts the periapsis above the air" {
 // By vis-viva, the last burn takes 22.8 m/s.
 test "arriving lifts the periapsis out of the air, which takes fuel" {
   done = after(fresh(), 450.0, 0.2)
-  expect done.ending == :finished
+  expect done.ending() == :finished
   expect done.orbit == Orbit { periapsis: 200.0, apoapsis: 450.0 }
   expect done.fuel_used.is_near(10.5, 0.1)
-  expect after(Campaign { ..fresh(), fuel_used: 15.0 }, 450.0, 0.2).ending == :out_of_fuel
+  expect after(Campaign { ..fresh(), fuel_used: 15.0 }, 450.0, 0.2).ending() == :out_of_fuel
 }
 
 test "an empty tank only matters when a burn is needed" {
   empty = Campaign { ..fresh(), fuel_used: 25.0 }
-  expect after(empty, 9000.0, 0.2).ending is none
-  expect after(empty, 9000.0, 0.5).ending == :out_of_fuel
+  expect after(empty, 9000.0, 0.2).ending() is none
+  expect after(empty, 9000.0, 0.5).ending() == :out_of_fuel
 }
 
 test "when several things go wrong at once, the gravest is the ending" {
   doomed = Campaign { ..fresh(), fuel_used: 25.0, seconds: 36.0 * seconds_per_week }
-  expect after(doomed, 199.0, 0.7).ending == :crashed
-  expect after(doomed, F32.nan(), F32.nan()).ending == :crashed
-  expect after(doomed, 400.0, 0.7).ending == :overheated
-  expect after(doomed, 400.0, 0.6).ending == :out_of_time
+  expect after(doomed, 199.0, 0.7).ending() == :crashed
+  expect after(doomed, F32.nan(), F32.nan()).ending() == :crashed
+  expect after(doomed, 400.0, 0.7).ending() == :overheated
+  expect after(doomed, 400.0, 0.6).ending() == :out_of_time
 }
 
 test "a campaign that has ended stays as it is" (ending: Ending, apoapsis: F32, heating: F32) {
-  ended = Campaign { ..fresh(), ending }
+  ended = Campaign { ..fresh(), status: ending.status() }
   expect after(ended, apoapsis, heating) == ended
 }
 

@@ -1,7 +1,7 @@
 // Flies many campaigns side by side, one in each SIMD lane.
 import ./air { Weather }
 import ./bands { Band }
-import ./campaign { Campaign, Ending, layer_of }
+import ./campaign { Campaign, Ending, Status, ending_of, flying, layer_of }
 import ./mission { Mission }
 import ./orbit { Orbit }
 import ./pass { Lane, Passes, Row, lanes, zeros }
@@ -19,7 +19,7 @@ type Fleet {
   scatter: Row = zeros,
   seconds: Row = zeros,
   fuel_used: Row = zeros,
-  ending: [Ending?; lanes] = [none; lanes],
+  status: [Status; lanes] = [flying; lanes],
 }
 
 inline fn Fleet.get(self, lane: Lane) -> Campaign {
@@ -33,7 +33,7 @@ inline fn Fleet.get(self, lane: Lane) -> Campaign {
     },
     seconds: @seconds[lane],
     fuel_used: @fuel_used[lane],
-    ending: @ending[lane],
+    status: @status[lane],
   }
 }
 
@@ -46,13 +46,13 @@ inline fn Fleet.set(edit self, lane: Lane, value: Campaign) {
   @scatter[lane] = value.weather.scatter
   @seconds[lane] = value.seconds
   @fuel_used[lane] = value.fuel_used
-  @ending[lane] = value.ending
+  @status[lane] = value.status
 }
 
 simd fn Fleet.fly_lap(edit self, mission: Mission, band: Band) {
   // A campaign that has ended doesn't change while the lanes beside it fly on.
   claim every lane in 0..lanes {
-    if (old self).get(lane).ending is not none { identical(@get(lane), (old self).get(lane)) }
+    if (old self).get(lane).ending() is not none { identical(@get(lane), (old self).get(lane)) }
   }
 
   layer = layer_of(mission)
@@ -69,13 +69,13 @@ simd fn Fleet.fly_lap(edit self, mission: Mission, band: Band) {
 pub fn fly(mission: Mission, band: Band, seed: Int, first: Int, count: Size) -> List<Outcome> {
   // Every lane does the arithmetic, so one that never gets a campaign still needs a real orbit.
   var fleet = Fleet {}
-  idle = Campaign { ..Campaign.new(mission, seed, first), ending: :out_of_time }
+  idle = Campaign { ..Campaign.new(mission, seed, first), status: Ending.out_of_time.status() }
   for lane in 0..lanes { fleet.set(lane, idle) }
 
   var numbers: [Int?; lanes] = [none; lanes], next = first, outcomes = List<Outcome>()
   loop {
     for lane in 0..lanes {
-      ending = fleet.ending[lane] else continue
+      ending = ending_of(fleet.status[lane]) else continue
       if numbers[lane].take() is some(number) {
         ended = fleet.get(lane)
         outcomes.push(Outcome {
