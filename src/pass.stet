@@ -12,9 +12,10 @@
 //
 // The angle is 0 at the planned periapsis, and u is scaled to be 1 there.
 import math { pi }
-import ./orbit { Orbit, mars_gravity, mars_radius }
+import ./orbit { Orbit, mars_radius }
 
-pub const lanes = 16
+// Each step waits for the one before it, so it takes two AVX-512 vectors to keep a core busy.
+pub const lanes = 32
 pub type Lane = Int where 0 <= it < lanes
 pub type Row = [F32; lanes]
 
@@ -27,6 +28,8 @@ const depth_in_scale_heights: F32 = 10.0
 
 // Turns kg/m³ × (km/s)³ into the heating ½ρv³, in W/cm².
 const heating_factor: F32 = 5e4
+
+const log2_e: F32 = 1.442695
 
 // The air's density falls by a factor of e in each scale height, and there's none above the top.
 // Both are in km.
@@ -55,7 +58,8 @@ pub type Passes {
   // These are fixed when a pass is planned.
   periapsis: Row = zeros,
   apoapsis: Row = zeros,
-  log_density: Row = zeros,
+  log2_density: Row = zeros,
+  halvings: Row = zeros,   // how many times the density halves over a height of one radius
   planned_a: Row = zeros,  // The planned w is 1 - a, and the planned b is 0.
   edge: Row = zeros,       // u - 1 where the pass begins and ends
   step: Row = zeros,       // in radians
@@ -72,7 +76,9 @@ pub type Passes {
   versine_kicks: Row = zeros,
   sine_kicks: Row = zeros,
 
-  // The heating at the latest step, at the hottest one, and on each side of that. It's unscaled.
+  heating_scale: Row = zeros,  // Times a density and the cube of hypot(u, slope), it's the heating.
+
+  // The heating at the latest step, at the hottest one, and on each side of that.
   latest: Row = zeros,
   peak: Row = zeros,
   before_peak: Row = zeros,
@@ -97,7 +103,8 @@ pub inline fn Passes.plan(edit self, lane: Lane, approach: Approach, layer: Laye
 
   @periapsis[lane] = orbit.periapsis
   @apoapsis[lane] = orbit.apoapsis
-  @log_density[lane] = approach.log_density
+  @log2_density[lane] = approach.log_density * log2_e
+  @halvings[lane] = radius / layer.scale_height * log2_e
   @planned_a[lane] = a
   @edge[lane] = edge
   @step[lane] = 2.0 * half_step
@@ -108,6 +115,7 @@ pub inline fn Passes.plan(edit self, lane: Lane, approach: Approach, layer: Laye
   @versine[lane] = entry_versine
   @turn(lane, half_sine, half_sine * half_sine / (1.0 + half_cosine))
   (@kicks[lane], @versine_kicks[lane], @sine_kicks[lane]) = (0.0, 0.0, 0.0)
+  @heating_scale[lane] = heating_factor * orbit.periapsis_speed().powi(3)
   (@latest[lane], @peak[lane]) = (0.0, 0.0)
   (@before_peak[lane], @after_peak[lane]) = (0.0, 0.0)
 }
@@ -116,7 +124,7 @@ pub inline fn Passes.plan(edit self, lane: Lane, approach: Approach, layer: Laye
 pub inline fn Passes.fly(edit self, layer: Layer) {
   // Drag never lifts a craft, so none leaves the air sooner than was planned.
   for _ in 1..planned_steps {
-    for lane in 0..lanes { @take_step(lane, 1.0, layer) }
+    for lane in 0..lanes { @take_step(lane, 1.0) }
   }
 
   var is_inside = [u32(0); lanes]
@@ -132,7 +140,7 @@ pub inline fn Passes.fly(edit self, layer: Layer) {
       share = if steps_left < 1.0 { 0.5 + steps_left } else { 1.0 }
       shift = 0.5 * (share - 1.0) * @step[lane]
       @turn(lane, shift, 0.5 * shift * shift)
-      @take_step(lane, if is_inside[lane] == 1 { share } else { 0.0 }, layer)
+      @take_step(lane, if is_inside[lane] == 1 { share } else { 0.0 })
       goes_on = (is_inside[lane] == 1) & (steps_left >= 1.0) & layer.lets_out(@orbit(lane))
       is_inside[lane] = if goes_on { 1 } else { 0 }
       any_inside |= is_inside[lane]
@@ -178,29 +186,41 @@ inline fn Passes.steps_to_edge(self, lane: Lane) -> F32 {
 }
 
 // A step whose share is 0 leaves the lane's departure exactly as it was, so a lane can wait for
-// the others.
-inline fn Passes.take_step(edit self, lane: Lane, share: F32, layer: Layer) {
+// the others. Division and square roots set this step's pace, so it has only one of each.
+inline fn Passes.take_step(edit self, lane: Lane, share: F32) {
   (offset, slope) = @position(lane)
   u = 1.0 + offset
   r = 1.0 / u
-  scale_heights = (mars_radius + @periapsis[lane]) / layer.scale_height
-  density = (offset * r).mul_add(scale_heights, @log_density[lane]).exp()
+  density = power_of_two((offset * r).mul_add(@halvings[lane], @log2_density[lane]))
   path_squared = u.mul_add(u, slope * slope)
   path = path_squared.sqrt()
 
   // w grows by a factor of e^(2 × loss), and the loss is small unless the craft crashes.
-  w = @w(lane)
   loss = share * @step_drag[lane] * path * r * r * density
-  growth = loss * loss.mul_add(loss.mul_add(4.0 / 3.0, 2.0), 2.0)
-  kick = if share > 0.0 { w * growth } else { 0.0 }
+  growth = loss.mul_add(loss.mul_add(4.0 / 3.0, 2.0), 2.0)
+  kick = if share > 0.0 { @w(lane) * loss * growth } else { 0.0 }
   @kicks[lane] += kick
   @versine_kicks[lane] = kick.mul_add(@versine[lane], @versine_kicks[lane])
   @sine_kicks[lane] = kick.mul_add(@sine[lane], @sine_kicks[lane])
 
-  speed_squared = path_squared / kick.mul_add(0.5, w)
-  heating = density * speed_squared * speed_squared.sqrt()
-  @note_heating(lane, if share > 0.0 { heating } else { 0.0 })
+  // The speed's cube falls by e^(-1.5 × loss) in each half of the kick.
+  slowing = loss.mul_add(loss.mul_add(loss.mul_add(-0.5625, 1.125), -1.5), 1.0)
+  midway = @heating_scale[lane] * slowing
+  @heating_scale[lane] = midway * slowing
+  @note_heating(lane, if share > 0.0 { density * path_squared * path * midway } else { 0.0 })
   @turn(lane, @step_sine[lane], @step_versine[lane])
+}
+
+// This is quicker than `exp2`, and good to 4 parts in a million. It stops
+// at 2^-100 and 2^100, which as densities are a vacuum and a wall.
+inline fn power_of_two(exponent: F32) -> F32 {
+  // Adding 1.5 × 2^23 + 127 leaves the biased exponent in the low bits.
+  rounder: F32 = 12_583_039.0
+  bounded = min(max(exponent, -100.0), 100.0)
+  whole = bounded + rounder
+  x = bounded - (whole - rounder)
+  series = x.mul_add(x.mul_add(x.mul_add(1.3333558e-3, 9.6181291e-3), 5.5504109e-2), 0.24022651)
+  x.mul_add(x.mul_add(series, 0.69314718), 1.0) * F32.from_bits(whole.bits() <<% 23)
 }
 
 inline fn Passes.note_heating(edit self, lane: Lane, heating: F32) {
@@ -225,8 +245,7 @@ inline fn Passes.peak_heating(self, lane: Lane) -> F32 {
   }
 
   extra = if (before == 0.0) & (peak > 0.0) { 0.5 * fall } else { between }
-  speed_squared = mars_gravity / (mars_radius + @periapsis[lane])
-  peak * (1.0 + extra) * heating_factor * speed_squared * speed_squared.sqrt()
+  peak * (1.0 + extra)
 }
 
 // At the two ends of an orbit, u is w ± hypot(a, b).

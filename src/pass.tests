@@ -163,3 +163,10 @@ test "a pass is the same in any lane, whatever happens beside it" {
   at = each(0, 7, lanes - 1)
   expect fly_among(lap.approach(), at, others.approach(), lap.layer()) == fly_alone(lap)
 }
+
+test "the quick power of two is close to the library's" {
+  for i in -10_000..=10_000 {
+    exponent = F32(i) / 100.0
+    expect (F64(power_of_two(exponent)) / F64(exponent).exp2()).is_near(1.0, 4e-6)
+  }
+}
