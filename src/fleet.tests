@@ -1,3 +1,5 @@
+import ./air { Air }
+import ./mission { Craft, Plan }
 import ./plain
 import ./samples { short_mission, tight_mission }
 
@@ -78,5 +80,23 @@ test "whole campaigns agree with a plain model" {
       expect F64(outcome.seconds).is_near(seconds, 1e-4 * seconds)
       expect F64(outcome.fuel_used).is_near(fuel_used, 1e-3 * fuel_used)
     }
+  }
+}
+
+test "any craft in any air comes to an ending" (craft: Craft, air: Air, seed: Int) {
+  plan = Plan {
+    start_periapsis_km: 0.6 * air.top_km,
+    start_apoapsis_km: 1500.0,
+    target_apoapsis_km: 1400.0,
+    max_weeks: 0.5,
+  }
+
+  outcomes = fly(Mission { craft, air, plan }, band, seed, 0, 3)
+  expect outcomes.size == 3
+  for it in outcomes {
+    expect 0.0 <= it.fuel_used <= craft.fuel_kg and 0.0 <= it.seconds <= 302_400.0
+
+    // A NaN would also count as being out of time. No lap here is longer than 9,500 s.
+    if it.ending == :out_of_time { expect it.seconds > 302_400.0 - 9500.0 }
   }
 }
