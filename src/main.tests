@@ -1,5 +1,5 @@
 // These tests run the real main on a simulated machine.
-import server/scenarios { CommandResult, run_command, write_file }
+import server/scenarios { CommandResult, run_command, start_command, write_file }
 import ./samples
 
 fn with_tool(scene: fn()) {
@@ -66,5 +66,13 @@ test "it exits with 2 for bad input" with scenarios {
       each(("--campaigns", "0"), ("--band", "0.3:0.1"), ("--allow", "101"), ("--allow", "-1"))
     result = run_command("short.json {option} {value}")
     expect result.exit_code == 2 and result.stdout == "" and result.stderr.contains(option)
+  })
+}
+
+test "it exits with 3 if its output is lost" with scenarios {
+  with_tool(() => {
+    process = start_command("short.json -n 1")
+    process.close_output()
+    expect process.wait_for_exit(1m) == 3
   })
 }
