@@ -137,10 +137,17 @@ pub inline fn Passes.fly(edit self, layer: Layer) {
     for lane in 0..lanes {
       // The last step is stretched or cut to end at the edge, which shifts its middle.
       steps_left = @steps_to_edge(lane)
-      share = if steps_left < 1.0 { 0.5 + steps_left } else { 1.0 }
+      share = if is_inside[lane] == 0 {
+        0.0
+      } else if steps_left < 1.0 {
+        0.5 + steps_left
+      } else {
+        1.0
+      }
+
       shift = 0.5 * (share - 1.0) * @step[lane]
       @turn(lane, shift, 0.5 * shift * shift)
-      @take_step(lane, if is_inside[lane] == 1 { share } else { 0.0 })
+      @take_step(lane, share)
       goes_on = (is_inside[lane] == 1) & (steps_left >= 1.0) & layer.lets_out(@orbit(lane))
       is_inside[lane] = if goes_on { 1 } else { 0 }
       any_inside |= is_inside[lane]
@@ -207,7 +214,7 @@ inline fn Passes.take_step(edit self, lane: Lane, share: F32) {
   slowing = loss.mul_add(loss.mul_add(loss.mul_add(-0.5625, 1.125), -1.5), 1.0)
   midway = @heating_scale[lane] * slowing
   @heating_scale[lane] = midway * slowing
-  @note_heating(lane, if share > 0.0 { density * path_squared * path * midway } else { 0.0 })
+  @note_heating(lane, density * path_squared * path * midway, is_flown: share > 0.0)
   @turn(lane, @step_sine[lane], @step_versine[lane])
 }
 
@@ -223,11 +230,12 @@ inline fn power_of_two(exponent: F32) -> F32 {
   x.mul_add(x.mul_add(series, 0.69314718), 1.0) * F32.from_bits(whole.bits() <<% 23)
 }
 
-inline fn Passes.note_heating(edit self, lane: Lane, heating: F32) {
+inline fn Passes.note_heating(edit self, lane: Lane, heating: F32, is_flown: Bool) {
   (latest, peak) = (@latest[lane], @peak[lane])
-  @after_peak[lane] = if latest == peak { heating } else { @after_peak[lane] }
-  @before_peak[lane] = if heating > peak { latest } else { @before_peak[lane] }
-  @peak[lane] = if heating > peak { heating } else { peak }
+  is_peak = is_flown & (heating > peak)
+  @after_peak[lane] = if is_flown & (latest == peak) { heating } else { @after_peak[lane] }
+  @before_peak[lane] = if is_peak { latest } else { @before_peak[lane] }
+  @peak[lane] = if is_peak { heating } else { peak }
   @latest[lane] = heating
 }
 

@@ -170,3 +170,11 @@ test "the quick power of two is close to the library's" {
     expect (F64(power_of_two(exponent)) / F64(exponent).exp2()).is_near(1.0, 4e-6)
   }
 }
+
+test "a graze, whose steps are all equally hot, gets the heating of the air's top" {
+  lap = Lap { ..usual, periapsis: each(200.0, 199.99998), density: 1e-13 }
+  others = Lap { ..usual, density: each(3e-8, 1e-5) }
+  expected = 0.5 * 1e-13 * (1000.0 * F64(lap.approach().orbit.periapsis_speed())).powi(3) / 1e4
+  flown = fly_among(lap.approach(), 0, others.approach(), usual.layer())
+  expect F64(flown.heating).is_near(expected, 1e-4 * expected)
+}
