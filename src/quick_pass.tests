@@ -1,0 +1,98 @@
+import math { pi, tau }
+import random
+import ./orbit { Orbit, mars_gravity, mars_radius }
+import ./pass { Approach, Departure, Layer, Passes, lanes }
+
+// Rounding scatters the full integrator's densities by 1.7e-6. This is six standard deviations.
+const noise = 1e-5
+
+// Spreads a draw over a range, evenly in the logarithm.
+fn between(edit rng: random.Rng, low: F64, high: F64) -> F32 {
+  F32(low * (high / low).pow(rng.float()))
+}
+
+fn any_approach(edit rng: random.Rng, layer: Layer) -> Approach {
+  periapsis = layer.top - layer.scale_height * between(edit rng, min_depth, 14.0)
+  Approach {
+    orbit: Orbit { periapsis, apoapsis: layer.top + between(edit rng, 30.0, 499_000.0) },
+    drag: 0.03,
+    log_density: between(edit rng, 2e-9, 4e-6).ln(),
+  }
+}
+
+fn radius(altitude: F32) -> F64 { F64(mars_radius) + F64(altitude) }
+
+fn half_period(orbit: Orbit) -> F64 {
+  pi * ((0.5 * (radius(orbit.periapsis) + radius(orbit.apoapsis))).powi(3) / mars_gravity).sqrt()
+}
+
+// Returns false if the pass is too hard for three steps. The room on top of each bound is for the
+// F32s that the full integrator takes and returns.
+fn expect_within_bounds(approach: Approach, layer: Layer, full: Departure, unit: F64) -> Bool {
+  (before, after, height) = (approach.orbit, full.orbit, F64(layer.scale_height))
+  density = F64(approach.log_density).exp()
+  ellipse = Ellipse {
+    radius: F32(radius(before.periapsis) / unit),
+    closeness: F32(0.5 * unit / radius(before.apoapsis)),
+  }
+
+  quick = fly(Dive {
+    ellipse,
+    scale_height: F32(height / unit),
+    depth: (layer.top - before.periapsis) / layer.scale_height,
+    drag: F32(2000.0 * F64(approach.drag) * density * (tau * height * unit).sqrt()),
+  })
+
+  if not (quick.strain <= max_strain) { return false }
+  closing = 0.5 * unit * (1.0 / radius(after.apoapsis) - 1.0 / radius(before.apoapsis))
+  room = closing * (quick.closing_error + noise) + 6e-8 * ellipse.closeness
+  if not layer.lets_out(after) {
+    expect ellipse.closeness + quick.closing + room > 0.5 * unit / radius(layer.top)
+    return false
+  }
+
+  expect closing.is_near(quick.closing, room)
+
+  sink = (F64(before.periapsis) - F64(after.periapsis)) / height
+  expect sink.is_near(quick.sink, quick.error + 8e-6 / height)
+
+  speed = (mars_gravity / unit).sqrt()
+  heat = (F64(full.heating) / (5e4 * density * speed.powi(3))).ln()
+  expect heat.is_near(ellipse.log_speed_cubed() + quick.heat, quick.error + noise)
+
+  seconds = half_period(before) + half_period(after) - quick.shortcut * unit / speed
+  expect seconds.is_near(full.seconds, 3.0 * quick.error * unit / speed + 4e-7 * seconds)
+  true
+}
+
+// Returns how many of the passes were gentle enough to compare.
+fn compare_passes(edit rng: random.Rng) -> Int {
+  layer = Layer { scale_height: between(edit rng, 3.0, 16.0), top: 250.0 }
+  var passes = Passes.new(), approaches = List<Approach>(), compared = 0
+  for lane in 0..lanes {
+    approaches.push(any_approach(edit rng, layer))
+    passes.plan(lane, approaches[lane], layer)
+  }
+
+  passes.fly(layer)
+  for lane, approach in approaches {
+    change = F64(max_radius_change) * (2.0 * rng.float() - 1.0)
+    unit = radius(approach.orbit.periapsis) / (1.0 + change)
+    compared += Int(expect_within_bounds(approach, layer, passes.departure(lane), unit))
+  }
+
+  compared
+}
+
+test "three steps are within their bounds of the full integrator" (seed: Int) {
+  var rng = random.new(seed)
+  _ = compare_passes(edit rng)
+}
+
+test "most of those passes are gentle enough to compare" {
+  var rng = random.new(1), compared = 0
+  for _ in 0..500 { compared += compare_passes(edit rng) }
+  expect compared > 300 * lanes
+}
+
+expect polynomial(2.0, [1.0, 10.0, 100.0]) == 421.0
