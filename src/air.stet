@@ -32,6 +32,11 @@ pub inline fn Air.log_density(self, altitude: F32) -> F32 {
   @density_kg_m3.ln() + (@at_altitude_km - altitude) / @scale_height_km
 }
 
+// Returns the part of a pass's scatter that doesn't follow from the last one's.
+pub inline fn Air.fresh_scatter(self) -> F32 {
+  @pass_scatter * (1.0 - @persistence * @persistence).sqrt()
+}
+
 // One campaign's atmosphere, as its next pass will find it. Its random numbers are a keyed hash of
 // a counter, in 32 bits, so that they take a lane as wide as an F32's.
 pub data Weather { key: u32, counter: u32, bias: F32, scatter: F32 }
@@ -56,8 +61,7 @@ pub inline fn Weather.next(self, air: Air) -> Weather {
   counter = @counter +% 0x9e37_79b9
   hashed = mix(counter)
   surprise = normal(mix(hashed ^ @key), mix(hashed +% mix(@key)))
-  fresh = air.pass_scatter * (1.0 - air.persistence * air.persistence).sqrt()
-  Weather { ..self, counter, scatter: air.persistence * @scatter + fresh * surprise }
+  Weather { ..self, counter, scatter: air.persistence * @scatter + air.fresh_scatter() * surprise }
 }
 
 // MurmurHash3's finalizer.

@@ -7,10 +7,10 @@ import ./orbit { Orbit }
 import ./pass { Approach, Departure, Layer }
 
 pub const seconds_per_week: F32 = 604_800.0
-const standard_gravity: F32 = 0.00980665  // km/s²
+pub const standard_gravity: F32 = 0.00980665  // km/s²
 
 // One pass's heating is partly chance, so a correction only goes this far toward the band's middle.
-const correction_gain: F32 = 0.5
+pub const correction_gain: F32 = 0.5
 
 pub type Ending = finished | overheated | out_of_fuel | crashed | out_of_time
 

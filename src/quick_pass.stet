@@ -10,10 +10,10 @@
 // which also takes in the thin air that those leave out. The tests check the bounds.
 
 // The range of passes that the bounds hold for.
-pub const max_strain: F32 = 0.6
+pub const max_strain: F32 = 0.67
 pub const min_depth: F32 = 5.0  // scale heights below the top of the air
 pub const max_radius_change: F32 = 0.015
-pub const min_scale_height: F32 = 3.0 / 3500.0
+pub const min_scale_height: F32 = 5.0 / 3500.0
 pub const max_scale_height: F32 = 16.0 / 3500.0
 
 // Lengths are in units of some reference radius, which is near the periapsis's.
@@ -47,6 +47,7 @@ pub data Dive {
 pub data Effect {
   closing: F32,   // how much the closeness grows
   bite: F32,      // how much a falls, as a share of a
+  loss: F32,      // how much ln w grows
   sink: F32,      // how far the periapsis falls, in scale heights
   heat: F32,      // ln of the peak heating over the planned periapsis's
   shortcut: F32,  // how much sooner the next apoapsis comes, in radians of a circular orbit
@@ -55,7 +56,7 @@ pub data Effect {
   strain: F32,
 
   closing_error: F32,  // as a share of the closing
-  error: F32,          // in the sink, and in the heat. The shortcut's is three times this.
+  error: F32,          // in the sink, and in the heat. The shortcut's is eight times this.
 }
 
 pub inline fn fly(dive: Dive) -> Effect {
@@ -70,15 +71,15 @@ pub inline fn fly(dive: Dive) -> Effect {
   loss = drag * ellipse.radius * root
   pull = 1.5 * w * ellipse.inverse_a()
 
-  bend = a.mul_add(a.mul_add(0.2537599, -0.1279234), spread.mul_add(0.028651905, 0.06253926))
+  bend = a.mul_add(a.mul_add(0.25348924, -0.12782786), spread.mul_add(0.026531628, 0.06260755))
   first = loss * spread.mul_add(bend, 1.0 / 6.0)
 
   middle_drop = first * pull
-  middle = loss * polynomial(middle_drop, [0.6666623, 2.0 / 3.0, 1.0 / 3.0])
+  middle = loss * polynomial(middle_drop, [0.66666145, 2.0 / 3.0, 1.0 / 3.0])
 
-  lever = loss.mul_add(2.3564482, thinness.mul_add(-11.220542, spread.mul_add(-2.6273303, 4.0)))
+  lever = loss.mul_add(2.316082, thinness.mul_add(-11.224361, spread.mul_add(-2.7143342, 4.0)))
   last_drop = first.mul_add(lever, middle) * pull
-  extra = first * last_drop * polynomial(last_drop, [1.0, 0.5052794, 0.16790197, 0.30433831])
+  extra = first * last_drop * polynomial(last_drop, [1.0, 0.5099231, 0.14115667, 0.34505866])
   outer = first.mul_add(2.0, extra)  // The last step's loss is the first's, and the extra.
 
   total = outer + middle
@@ -87,35 +88,37 @@ pub inline fn fly(dive: Dive) -> Effect {
 
   // The outer kicks lower the periapsis, and their difference swings the orbit around.
   swing = extra * pull
+  sag = loss.mul_add(35.551225, spread.mul_add(18.278928, 1.0666098))
   sink = (outer * growth).mul_add(
-    pull * thinness.mul_add(-1.4571962, 0.9998226),
-    swing * swing.mul_add(2.3986858, 1.8402049 * middle_drop),
+    pull * thinness.mul_add(-1.4558418, 0.999836),
+    swing * swing.mul_add(sag, 1.9881085 * middle_drop),
   )
 
   // At its hottest, the craft is lower than was planned, and has taken half of its loss.
   even_loss = first.mul_add(2.0, middle)
   denser = middle_drop.mul_add(
-    middle_drop.mul_add(2.5426211, 1.4022056),
-    even_loss.mul_add(-0.6394349, thinness.mul_add(1.4025237, 1.0)),
+    middle_drop.mul_add(2.4358527, 1.4005516),
+    even_loss.mul_add(-0.6355158, thinness.mul_add(1.382977, 1.0)),
   )
 
   bite = kicks * ellipse.inverse_a()
-  strain = (spread + loss).mul_add(2.0, bite)
+  strain = (spread + loss).mul_add(3.0, bite)
   cube = strain * strain * strain
-  coarseness = cube * cube.mul_add(0.3, 0.03)
+  coarseness = cube * cube.mul_add(0.21, 0.008)
 
   // These steps take the air to be ten scale heights deep. This bounds the share that isn't there.
   shortfall = if depth < 10.0 { 10.0 - depth } else { 0.0 }
-  missing = shortfall * (shortfall * shortfall).mul_add(2e-5, 1e-5)
+  missing = shortfall * (shortfall * shortfall).mul_add(2.5e-5, 1e-5)
 
   Effect {
     closing: sink.mul_add(-0.5 * thinness, kicks) * (ellipse.inverse_product() * a),
     bite,
+    loss: total,
     sink,
-    heat: middle_drop.mul_add(denser, even_loss * even_loss.mul_add(0.16897363, -0.75)),
+    heat: middle_drop.mul_add(denser, even_loss * even_loss.mul_add(0.16868932, -0.75)),
     shortcut: swing * root * (1.4 * scale_height.sqrt()),
     strain,
-    closing_error: coarseness + missing + 2.5e-6,
+    closing_error: coarseness + missing + 2e-6,
     error: missing.mul_add(12.0 * strain, coarseness),
   }
 }

@@ -1,5 +1,8 @@
 // Missions for the tests to fly.
-import ./mission { Mission }
+import random { Rng }
+import ./air { Air }
+import ./bands { Band }
+import ./mission { Craft, Mission, Plan }
 
 pub const orbiter_json: [u8] = embed "../examples/orbiter.json"
 
@@ -27,4 +30,52 @@ pub fn short_mission(edits: [(Str, Str)]) -> Mission {
 // Tight enough that all of overheating, the fuel and the deadline end some campaigns.
 pub fn tight_mission() -> Mission {
   short_mission([("0.6", "0.35"), (`"fuel_kg": 25`, `"fuel_kg": 11.8`), ("36", "0.15")])
+}
+
+// Draws a number from a range, evenly in the logarithm.
+pub fn between(edit rng: Rng, low: F64, high: F64) -> F32 {
+  F32(low * (high / low).pow(rng.float()))
+}
+
+// Draws a mission and a band that have a fair chance of each ending. Most can be estimated, and
+// some are just outside what can. Its campaigns take about `laps` laps or fewer.
+pub fn any_study(edit rng: Rng, laps: F64) -> (Mission, Band) {
+  heating = between(edit rng, 0.002, 2.0)
+  width = between(edit rng, 1.05, 4.0)
+  scale_height_km = between(edit rng, 4.8, 17.0)
+  altitude = between(edit rng, 60.0, 220.0)  // where the median air gives that heating
+  at_altitude_km = altitude + scale_height_km * (between(edit rng, 0.1, 10.0) - 3.0)
+  air = Air {
+    density_kg_m3: heating / 3e6 * ((altitude - at_altitude_km) / scale_height_km).exp(),
+    at_altitude_km,
+    scale_height_km,
+    top_km: altitude + scale_height_km * between(edit rng, 6.0, 25.0),
+    pass_scatter: between(edit rng, 0.008, 0.8),
+    campaign_scatter: between(edit rng, 0.01, 0.8),
+    persistence: 1.0 - between(edit rng, 0.03, 1.0),
+  }
+
+  // A pass takes about this share of the speed, and the whole campaign takes `braking`.
+  slowing = between(edit rng, 5e-5, 5e-3)
+  braking = between(edit rng, 0.1, 1.0) * min(F32(laps) * slowing, 0.25)
+  mass_kg = between(edit rng, 5.0, 5000.0)
+  specific_impulse_s = between(edit rng, 30.0, 3000.0)
+  craft = Craft {
+    mass_kg,
+    area_m2: 3.0 * mass_kg * slowing / heating,
+    heating_limit_w_cm2: heating * between(edit rng, 1.5, 12.0),
+    fuel_kg: mass_kg * between(edit rng, 2.0, 29.0) / specific_impulse_s,
+    specific_impulse_s,
+  }
+
+  target_apoapsis_km = air.top_km + between(edit rng, 50.0, 2000.0)
+  plan = Plan {
+    start_periapsis_km: altitude + scale_height_km * between(edit rng, 0.1, 3.0),
+    start_apoapsis_km: (3400.0 + target_apoapsis_km) / (1.0 - 3.6 * braking) - 3400.0,
+    target_apoapsis_km,
+    max_weeks: braking / slowing * between(edit rng, 0.005, 0.15),
+    max_correction_km: [0.0, 3.0, 3.0, between(edit rng, 0.01, 100.0)][rng.below(4)],
+  }
+
+  (Mission { craft, air, plan }, Band { low: heating / width, high: heating * width })
 }

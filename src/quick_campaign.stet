@@ -1,0 +1,341 @@
+// Estimates a campaign with the three-step integrator, and keeps bounds on how far each of its
+// numbers is from the same campaign's in src/campaign.stet. As long as every choice is clear by
+// more than those, the two make the same choices and have the same ending. When one isn't, the
+// estimate gives up, and the campaign has to be flown in full.
+//
+// The bounds are of the first order. They add up the integrator's errors as if all had one sign,
+// but take roundings to be independent, and allow about six standard deviations for those.
+import math { pi, tau }
+import ./bands { Band }
+import ./campaign { Ending, Status, correction_gain, flying, seconds_per_week, standard_gravity }
+import ./mission { Mission }
+import ./orbit { Orbit, mars_gravity, mars_radius }
+import ./quick_pass { Dive, Ellipse, polynomial }
+
+// The errors in ln of a pass's density that change at each pass, and those that may not.
+const noise: F32 = 1.25e-5
+const bias: F32 = 2e-6
+
+// Above this many km, an F32's altitudes are twice as far apart, and again above twice this.
+const coarse_altitude = 128.0
+const coarse_rounding = 7.63e-6  // km
+
+// A campaign flies on until it's this far over its time or its fuel, so that it's clearly over.
+const overrun: F32 = 1.001
+
+// A mission and a band, in the estimate's units. The reference radius is where the median air gives
+// a circular orbit the band's middle heating. Heights are in scale heights above that, a heat is ln
+// of a heating over the band's middle, and a burn is ln of the mass before it over the mass after.
+pub type Course {
+  altitude: F32,  // of the reference radius, in km
+  radius_km: F32,
+  scale_height: F32,    // in reference radii
+  radian_seconds: F32,  // on a circular orbit there
+  drag: F32,            // a Dive's, in the median air there and at the starting mass
+  mass: F32,            // kg
+  exhaust_speed: F32,   // km/s
+  burn_rate: F32,
+
+  start_height: F32,
+  start_closeness: F32,
+  start_clock: F32,
+  half_width: F32,  // The band runs from minus this heat to this.
+  max_heat: F32,
+  max_lift: F32,
+  max_burn: F32,
+  max_seconds: F32,
+  target_closeness: F32,
+  top_height: F32,
+  top_closeness: F32,
+
+  // The passes that the bounds hold for.
+  min_height: F32,
+  max_height: F32,
+  min_sink: F32,
+
+  // What a lap adds to the drift, for the rounding of its periapsis.
+  fine_jitter: F32,
+  coarse_jitter: F32,
+  coarse_height: F32,
+
+  // The errors of the formulas for a correction and a period, as shares.
+  burn_error: F32,
+  period_error: F32,
+}
+
+// Returns none if the bounds wouldn't hold.
+pub fn Course.of(mission: Mission, band: Band) -> Course? {
+  Mission { craft, air, plan } = mission
+  altitude = reference_altitude(mission, band)
+  (radius, scale_height) = (mars_radius + altitude, F64(air.scale_height_km))
+  speed = (mars_gravity / radius).sqrt()
+  density = band.middle() / (5e4 * speed.powi(3))
+
+  is_covered = 0.0 < altitude < 2.0 * coarse_altitude
+    and quick_pass.min_scale_height <= scale_height / radius <= quick_pass.max_scale_height
+    and 1e-10 <= density <= 1e-4
+    and air.at_altitude_km <= 2.0 * coarse_altitude
+    and air.fresh_scatter() >= 0.01
+    and air.pass_scatter + air.campaign_scatter <= 2.0
+    and 3.0 * craft.fuel_kg <= 2.0 * craft.mass_kg
+    and band.middle() < craft.heating_limit_w_cm2
+  if not is_covered { return none }
+
+  drag = 1000.0 * F64(craft.drag_coefficient) * craft.area_m2 / craft.mass_kg
+  exhaust_speed = craft.specific_impulse_s * standard_gravity
+  start = Orbit { periapsis: plan.start_periapsis_km, apoapsis: plan.start_apoapsis_km }
+  range = quick_pass.max_radius_change * radius
+  ceiling = min(air.top_km - quick_pass.min_depth * scale_height, 2.0 * coarse_altitude)
+  reach = plan.max_correction_km / radius
+
+  // Roundings add up to a square root, and `noise` plus this for each lap is a tangent to it. But
+  // the largest correction is rounded the same way each time, unless it's a round number.
+  jitter = 2.4e-5 / (scale_height * scale_height)
+  is_round = plan.max_correction_km + 128.0 - 128.0 == plan.max_correction_km
+  steady_jitter = 5e-8 + if is_round { 0.0 } else { coarse_rounding / scale_height }
+
+  Course {
+    altitude: F32(altitude),
+    radius_km: F32(radius),
+    scale_height: F32(scale_height / radius),
+    radian_seconds: F32(radius / speed),
+    drag: F32(drag * density * (tau * scale_height * radius).sqrt()),
+    mass: craft.mass_kg,
+    exhaust_speed,
+    burn_rate: F32(0.5 * scale_height / radius * speed / exhaust_speed),
+    start_height: F32((start.periapsis - altitude) / scale_height),
+    start_closeness: closeness_of(start.apoapsis, radius),
+    start_clock: -start.half_period(),
+    half_width: F32(0.5 * (F64(band.high) / band.low).ln()),
+    max_heat: F32((F64(craft.heating_limit_w_cm2) / band.middle()).ln()),
+    max_lift: plan.max_correction_km / air.scale_height_km,
+    max_burn: F32(-(-F64(craft.fuel_kg) / craft.mass_kg).log1p()),
+    max_seconds: plan.max_weeks * seconds_per_week,
+    target_closeness: closeness_of(plan.target_apoapsis_km, radius),
+    top_height: F32((air.top_km - altitude) / scale_height),
+    top_closeness: closeness_of(air.top_km, radius),
+    min_height: F32(max(-range, 2.0 * scale_height - altitude) / scale_height),
+    max_height: F32(min(range, ceiling - altitude) / scale_height),
+
+    // A sink is only rounded at random if the weather varies it by as much as a rounding.
+    min_sink: F32(coarse_rounding / (scale_height * air.fresh_scatter())),
+    fine_jitter: F32(0.25 * jitter + steady_jitter),
+    coarse_jitter: F32(jitter + steady_jitter),
+    coarse_height: F32((coarse_altitude - altitude) / scale_height),
+    burn_error: F32(4e-6 + reach * (0.025 + reach)),
+    period_error: F32(5e-7 + 0.15 * reach * reach),
+  }
+}
+
+// The speed depends on the altitude, but so little that each round gains two digits.
+fn reference_altitude(mission: Mission, band: Band) -> F64 {
+  air = mission.air
+  var altitude = 0.0
+  for _ in 0..6 {
+    speed = (mars_gravity / (mars_radius + altitude)).sqrt()
+    log_density = (band.middle() / (5e4 * speed.powi(3))).ln()
+    altitude = air.at_altitude_km + air.scale_height_km * (air.density_kg_m3.ln() - log_density)
+  }
+
+  altitude
+}
+
+fn closeness_of(apoapsis: F32, radius: F64) -> F32 {
+  F32(0.5 * radius / (mars_radius + F64(apoapsis)))
+}
+
+// A campaign just after a pass, and before the burn that it may call for.
+pub data Progress {
+  height: F32,  // of the periapsis
+  closeness: F32,
+  clock: F32,  // The apoapsis is half a period later than this many seconds.
+  burned: F32 = 0.0,
+  heat: F32 = 0.0,
+
+  // These bound the errors. The drift is in the heat that this orbit would plan for, which is what
+  // a correction steers by, and so halves. Neither it nor the heat's error includes the noise.
+  drift: F32 = 0.0,
+  closeness_error: F32 = 0.0,
+  clock_error: F32 = 0.0,
+  burned_error: F32 = 0.0,
+  heat_error: F32 = 0.0,  // It's infinite after a pass that the bounds don't hold for.
+}
+
+pub fn Course.start(self) -> Progress {
+  Progress {
+    height: @start_height,
+    closeness: @start_closeness,
+    clock: @start_clock,
+    closeness_error: F32.epsilon() * @start_closeness,
+  }
+}
+
+// Returns what the rounding on a lap, counting from 1, adds to the error in a sum, as a share of
+// it.
+pub inline fn rounding_on(lap: Int) -> F32 { F32.epsilon() * min(1.0, 1.6 / F32(lap).sqrt()) }
+
+// The same, for all of the laps up to this one.
+pub inline fn rounding_by(lap: Int) -> F32 { F32.epsilon() * 3.2 * F32(lap).sqrt() }
+
+// Says whether the campaign should fly another lap, and it's clear what burn comes first.
+pub inline fn Progress.goes_on(self, course: Course) -> Bool {
+  margin = @heat_error + noise
+  ((@heat.abs() - course.half_width).abs() > margin)
+    & (@heat + margin < course.max_heat)
+    & (@closeness + @closeness_error < course.target_closeness)
+    & (@clock <= overrun * course.max_seconds)
+    & (@burned <= overrun * course.max_burn)
+}
+
+// Burns if it has to, coasts down, and flies a pass through air whose density is e^`weather` times
+// the median.
+pub inline fn Progress.after_lap(self, course: Course, weather: F32, rounding: F32) -> Progress {
+  corrects = @heat.abs() > course.half_width
+  wanted = correction_gain * @heat
+  lift = if corrects { within(wanted, course.max_lift) } else { 0.0 }
+  is_whole = corrects & (wanted.abs() + @heat_error + noise < course.max_lift)
+  drift = if is_whole { @heat_error.mul_add(-correction_gain, @drift) } else { @drift }
+
+  height = @height + lift
+  ellipse = Ellipse { radius: height.mul_add(course.scale_height, 1.0), closeness: @closeness }
+  rise = lift * course.scale_height
+  far = 0.25 / @closeness
+  far_error = @closeness_error * far * 4.0  // as a share
+
+  // The burn is small, so this is its slope at the new periapsis, with the next term of its series.
+  speed_cubed = polynomial(ellipse.log_speed_cubed(), [
+    0.99999934, 1.0000884, 0.49894302, 0.17098003, 0.034004102, 0.014268795,
+  ])
+  rate = course.burn_rate * @closeness * ellipse.radius * speed_cubed
+  burn = rate * lift.abs() * rise.mul_add(speed_cubed.mul_add(-0.205, 0.82), 1.0)
+  burned = @burned + burn
+  lift_error = if corrects { correction_gain * (@heat_error + noise) } else { 0.0 }
+  burned_error =
+    burn.mul_add(far_error + course.burn_error, rate.mul_add(lift_error, @burned_error))
+
+  // Half of the coast comes before the burn.
+  axis = ellipse.radius.mul_add(0.5, far)
+  pace = axis.sqrt() * (F32(tau) * course.radian_seconds)
+  axis_error = (1.5 * far).mul_add(far_error, axis * course.period_error)
+
+  log_density = weather - height
+  effect = quick_pass.fly(Dive {
+    ellipse,
+    scale_height: course.scale_height,
+    depth: course.top_height - height,
+    drag: course.drag * exp(log_density + burned),
+  })
+
+  is_covered = (effect.strain <= quick_pass.max_strain)
+    & (effect.sink >= course.min_sink)
+    & (height >= course.min_height)
+    & (height <= course.max_height)
+
+  // At a given heat, the kicks go as w^2.5 / √a, and a deep bite feeds on itself. These errors are
+  // shares.
+  inverse_w = speed_cubed.mul_add(0.56, 0.52)
+  sensitivity = ellipse.inverse_a().mul_add(0.51, 2.5 * inverse_w)
+  kick_error = @closeness_error.mul_add(sensitivity, drift + burned_error + bias)
+  a_error = @closeness_error * ellipse.inverse_a()
+  closing_error = (1.1 * effect.bite).mul_add(kick_error + a_error, kick_error)
+    + effect.closing_error
+    + rounding * (noise / F32.epsilon())
+
+  // The planned heat rises with the sink, which goes as the bite, and falls with the lost speed.
+  (sinking, slowing) = (effect.sink * effect.bite.mul_add(3.5, 1.02), 1.5 * effect.loss)
+  shift = (sinking - slowing).mul_add(
+    kick_error,
+    sinking.mul_add(a_error, slowing * inverse_w * @closeness_error),
+  )
+  jitter = if height < course.coarse_height { course.fine_jitter } else { course.coarse_jitter }
+  new_drift = shift.abs() + effect.error + jitter
+
+  Progress {
+    height: height - effect.sink,
+    closeness: @closeness + effect.closing,
+    clock: @clock
+      + effect.shortcut.mul_add(-course.radian_seconds, pace * rise.mul_add(-0.375, axis)),
+    burned,
+    heat: log_density + ellipse.log_speed_cubed() + effect.heat,
+    drift: drift + new_drift,
+    closeness_error: effect.closing.mul_add(
+      closing_error,
+      @closeness.mul_add(rounding, @closeness_error),
+    ),
+    clock_error: effect.error.mul_add(
+      8.0 * course.radian_seconds,
+      pace.mul_add(axis_error, @clock_error),
+    ),
+    burned_error,
+    heat_error: if is_covered { new_drift.mul_add(0.5, drift) } else { F32.infinity() },
+  }
+}
+
+// This is quicker than `clamp`, which takes care over NaNs and zeros.
+inline fn within(value: F32, limit: F32) -> F32 {
+  capped = if value < limit { value } else { limit }
+  if capped > -limit { capped } else { -limit }
+}
+
+// This is good to 3e-7, for an exponent that's within 20 of 0.
+inline fn exp(exponent: F32) -> F32 {
+  // Adding 1.5 × 2^23 + 127 leaves the biased power of two in the low bits.
+  rounder: F32 = 12_583_039.0
+  whole = exponent.mul_add(1.442695, rounder)
+  rest = (whole - rounder).mul_add(-0.6931472, exponent)
+  polynomial(rest, [1.0000001, 1.0, 0.49998869, 0.16666505, 0.041917546, 0.008369154])
+    * F32.from_bits(whole.bits() <<% 23)
+}
+
+// How a campaign ended, or `flying` if that's too close to call. The numbers are only for one that
+// finished.
+pub data Verdict { status: Status, seconds: F32, seconds_error: F32, fuel: F32, fuel_error: F32 }
+
+// Judges a campaign that doesn't go on. It may have run out of time or fuel some laps ago.
+pub inline fn Progress.verdict(self, course: Course, rounding: F32) -> Verdict {
+  far = 0.25 / @closeness
+  far_error = @closeness_error * far * 4.0
+  height_error = @drift + noise + 3.1 * @closeness_error
+  axis = 0.5 * @height.mul_add(course.scale_height, 1.0) + far
+  pace = F32(pi) * course.radian_seconds * axis.sqrt()
+  seconds = @clock + pace * axis
+  seconds_error = @clock_error
+    + seconds * (rounding + course.period_error)
+    + pace * (1.5 * far * far_error + course.scale_height * height_error)
+
+  km = course.scale_height * course.radius_km
+  orbit = Orbit {
+    periapsis: @height.mul_add(km, course.altitude),
+    apoapsis: 2.0 * far * course.radius_km - mars_radius,
+  }
+
+  last_burn = orbit.burn_to(course.top_height.mul_add(km, course.altitude)) / course.exhaust_speed
+  last_error =
+    height_error / (course.top_height - @height) + far_error * (1.0 - 1.45 * @closeness) + 2e-6
+  burned_error = @burned_error + @burned * rounding
+  (total, total_error) = (@burned + last_burn, burned_error + last_burn * last_error)
+
+  is_cool = @heat + @heat_error + noise < course.max_heat
+  is_hot = @heat - @heat_error - noise > course.max_heat
+  is_in_time = seconds + seconds_error < course.max_seconds
+  is_late = seconds - seconds_error > course.max_seconds
+  had_fuel = @burned + burned_error <= course.max_burn
+  ran_dry = @burned - burned_error > course.max_burn
+  gets_there = is_cool & is_in_time & (@closeness - @closeness_error > course.target_closeness)
+  is_aloft = (@heat_error < 0.1) & (@closeness + @closeness_error < course.top_closeness)
+
+  var status = flying
+  if gets_there & (total + total_error < course.max_burn) { status = Ending.finished.status() }
+  if gets_there & (total - total_error > course.max_burn) { status = Ending.out_of_fuel.status() }
+  if ran_dry & is_in_time { status = Ending.out_of_fuel.status() }
+  if is_late & had_fuel & is_cool { status = Ending.out_of_time.status() }
+  if is_hot & had_fuel & is_in_time { status = Ending.overheated.status() }
+
+  Verdict {
+    status: if is_aloft { status } else { flying },
+    seconds,
+    seconds_error,
+    fuel: -course.mass * (-total).expm1(),
+    fuel_error: course.mass * total_error,
+  }
+}
