@@ -6,15 +6,16 @@
 // The bounds are of the first order. They add up the integrator's errors as if all had one sign,
 // but take roundings to be independent, and allow about six standard deviations for those.
 import math { pi, tau }
+import cpu/simd512
 import ./bands { Band }
 import ./campaign { Ending, Status, correction_gain, flying, seconds_per_week, standard_gravity }
 import ./mission { Mission }
 import ./orbit { Orbit, mars_gravity, mars_radius }
-import ./quick_pass { Dive, Ellipse, polynomial }
+import ./quick_pass { Ellipse }
+import ./row { Lane, Mask, Row, rounder, zeros }
 
-// The errors in ln of a pass's density that change at each pass, and those that may not.
+// The error in ln of a pass's density, from roundings that change at each pass.
 const noise: F32 = 1.25e-5
-const bias: F32 = 2e-6
 
 // Above this many km, an F32's altitudes are twice as far apart, and again above twice this.
 const coarse_altitude = 128.0
@@ -61,6 +62,8 @@ pub type Course {
   // The errors of the formulas for a correction and a period, as shares.
   burn_error: F32,
   period_error: F32,
+
+  bias: F32,  // an error in ln of the drag that may be the same at each pass
 }
 
 // Returns none if the bounds wouldn't hold.
@@ -87,6 +90,8 @@ pub fn Course.of(mission: Mission, band: Band) -> Course? {
   range = quick_pass.max_radius_change * radius
   ceiling = min(air.top_km - quick_pass.min_depth * scale_height, 2.0 * coarse_altitude)
   reach = plan.max_correction_km / radius
+  burn_error = 4e-6 + reach * (0.025 + reach)
+  max_burn = -(-F64(craft.fuel_kg) / craft.mass_kg).log1p()
 
   // Roundings add up to a square root, and `noise` plus this for each lap is a tangent to it. But
   // the largest correction is rounded the same way each time, unless it's a round number.
@@ -109,7 +114,7 @@ pub fn Course.of(mission: Mission, band: Band) -> Course? {
     half_width: F32(0.5 * (F64(band.high) / band.low).ln()),
     max_heat: F32((F64(craft.heating_limit_w_cm2) / band.middle()).ln()),
     max_lift: plan.max_correction_km / air.scale_height_km,
-    max_burn: F32(-(-F64(craft.fuel_kg) / craft.mass_kg).log1p()),
+    max_burn: F32(max_burn),
     max_seconds: plan.max_weeks * seconds_per_week,
     target_closeness: closeness_of(plan.target_apoapsis_km, radius),
     top_height: F32((air.top_km - altitude) / scale_height),
@@ -122,8 +127,9 @@ pub fn Course.of(mission: Mission, band: Band) -> Course? {
     fine_jitter: F32(0.25 * jitter + steady_jitter),
     coarse_jitter: F32(jitter + steady_jitter),
     coarse_height: F32((coarse_altitude - altitude) / scale_height),
-    burn_error: F32(4e-6 + reach * (0.025 + reach)),
+    burn_error: F32(burn_error),
     period_error: F32(5e-7 + 0.15 * reach * reach),
+    bias: F32(2e-6 + burn_error * max_burn),
   }
 }
 
@@ -144,29 +150,29 @@ fn closeness_of(apoapsis: F32, radius: F64) -> F32 {
   F32(0.5 * radius / (mars_radius + F64(apoapsis)))
 }
 
-// A campaign just after a pass, and before the burn that it may call for.
+// A campaign in each lane, just after a pass and before the burn that it may call for.
 pub data Progress {
-  height: F32,  // of the periapsis
-  closeness: F32,
-  clock: F32,  // The apoapsis is half a period later than this many seconds.
-  burned: F32 = 0.0,
-  heat: F32 = 0.0,
+  height: Row,  // of the periapsis
+  closeness: Row,
+  clock: Row,  // The apoapsis is half a period later than this many seconds.
+  burned: Row = zeros,
+  heat: Row = zeros,
 
   // These bound the errors. The drift is in the heat that this orbit would plan for, which is what
   // a correction steers by, and so halves. Neither it nor the heat's error includes the noise.
-  drift: F32 = 0.0,
-  closeness_error: F32 = 0.0,
-  clock_error: F32 = 0.0,
-  burned_error: F32 = 0.0,
-  heat_error: F32 = 0.0,  // It's infinite after a pass that the bounds don't hold for.
+  drift: Row = zeros,
+  closeness_error: Row = zeros,
+  clock_error: Row = zeros,
+  burned_error: Row = zeros,
+  heat_error: Row = zeros,  // It's infinite after a pass that the bounds don't hold for.
 }
 
 pub fn Course.start(self) -> Progress {
   Progress {
-    height: @start_height,
-    closeness: @start_closeness,
-    clock: @start_clock,
-    closeness_error: F32.epsilon() * @start_closeness,
+    height: Row(@start_height),
+    closeness: Row(@start_closeness),
+    clock: Row(@start_clock),
+    closeness_error: Row(F32.epsilon() * @start_closeness),
   }
 }
 
@@ -177,114 +183,97 @@ pub inline fn rounding_on(lap: Int) -> F32 { F32.epsilon() * min(1.0, 1.6 / F32(
 // The same, for all of the laps up to this one.
 pub inline fn rounding_by(lap: Int) -> F32 { F32.epsilon() * 3.2 * F32(lap).sqrt() }
 
-// Says whether the campaign should fly another lap, and it's clear what burn comes first.
-pub inline fn Progress.goes_on(self, course: Course) -> Bool {
-  margin = @heat_error + noise
-  ((@heat.abs() - course.half_width).abs() > margin)
-    & (@heat + margin < course.max_heat)
-    & (@closeness + @closeness_error < course.target_closeness)
-    & (@clock <= overrun * course.max_seconds)
-    & (@burned <= overrun * course.max_burn)
+// Says which campaigns should fly another lap, and are clear about the burn that comes first.
+pub inline fn Progress.goes_on(self, course: Course) -> Mask {
+  margin = @heat_error + Row(noise)
+  margin.is_below((@heat.abs() - Row(course.half_width)).abs())
+    .both((@heat + margin).is_below(Row(course.max_heat)))
+    .both((@closeness + @closeness_error).is_below(Row(course.target_closeness)))
+    .both(@clock.is_below(Row(overrun * course.max_seconds)))
+    .both(Mask.by(lane => @burned.at[lane] <= overrun * course.max_burn))
 }
 
-// Burns if it has to, coasts down, and flies a pass through air whose density is e^`weather` times
-// the median.
-pub inline fn Progress.after_lap(self, course: Course, weather: F32, rounding: F32) -> Progress {
-  corrects = @heat.abs() > course.half_width
+// Each campaign that goes on burns if it has to, coasts down, and flies a pass through air whose
+// density is e^`weather` times the median. Returns false if none went on.
+pub simd fn Progress.fly_lap(edit self, course: Course, weather: Row, rounding: F32) -> Bool {
+  simd512.enable()
+  flies = @goes_on(course)
+
+  corrects = flies.both(Row(course.half_width).is_below(@heat.abs()))
   wanted = correction_gain * @heat
-  lift = if corrects { within(wanted, course.max_lift) } else { 0.0 }
-  is_whole = corrects & (wanted.abs() + @heat_error + noise < course.max_lift)
-  drift = if is_whole { @heat_error.mul_add(-correction_gain, @drift) } else { @drift }
+  lift = corrects.choose(wanted.at_most(course.max_lift).at_least(-course.max_lift), zeros)
+  lift_error = corrects.choose(correction_gain * (@heat_error + Row(noise)), zeros)
+  is_whole = corrects.both((lift.abs() + lift_error).is_below(Row(course.max_lift)))
+  drift = is_whole.choose(@heat_error.scale_add(-correction_gain, @drift), @drift)
 
   height = @height + lift
-  ellipse = Ellipse { radius: height.mul_add(course.scale_height, 1.0), closeness: @closeness }
+  ellipse = Ellipse(height.polynomial([1.0, course.scale_height]), @closeness)
   rise = lift * course.scale_height
-  far = 0.25 / @closeness
-  far_error = @closeness_error * far * 4.0  // as a share
+  far = @closeness.inverse()          // twice the apoapsis's radius
+  far_error = @closeness_error * far  // as a share
 
   // The burn is small, so this is its slope at the new periapsis, with the next term of its series.
-  speed_cubed = polynomial(ellipse.log_speed_cubed(), [
+  speed_cubed = ellipse.log_speed_cubed.polynomial([
     0.99999934, 1.0000884, 0.49894302, 0.17098003, 0.034004102, 0.014268795,
   ])
   rate = course.burn_rate * @closeness * ellipse.radius * speed_cubed
-  burn = rate * lift.abs() * rise.mul_add(speed_cubed.mul_add(-0.205, 0.82), 1.0)
+  burn = rate * lift.abs() * rise.mul_add(speed_cubed.polynomial([0.82, -0.205]), Row(1.0))
   burned = @burned + burn
-  lift_error = if corrects { correction_gain * (@heat_error + noise) } else { 0.0 }
-  burned_error =
-    burn.mul_add(far_error + course.burn_error, rate.mul_add(lift_error, @burned_error))
+  burned_error = burn.mul_add(far_error, rate.mul_add(lift_error, @burned_error))
+  (@burned, @burned_error) = (burned, burned_error)
 
-  // Half of the coast comes before the burn.
-  axis = ellipse.radius.mul_add(0.5, far)
-  pace = axis.sqrt() * (F32(tau) * course.radian_seconds)
-  axis_error = (1.5 * far).mul_add(far_error, axis * course.period_error)
+  // The span is four times the semi-major axis, and half of the coast comes before the burn.
+  span = ellipse.radius.scale_add(2.0, far)
+  pace = span.sqrt() * (F32(tau / 8.0) * course.radian_seconds)
+  (period, period_error) = (pace * rise.scale_add(-1.5, span), pace * far * far_error)
 
   log_density = weather - height
-  effect = quick_pass.fly(Dive {
-    ellipse,
-    scale_height: course.scale_height,
-    depth: course.top_height - height,
-    drag: course.drag * exp(log_density + burned),
-  })
+  effect = quick_pass.fly(ellipse, course.scale_height, course.drag * exp(log_density + burned))
+  @height = flies.choose(height - effect.sink, height)
+  @heat = flies.choose(log_density + ellipse.log_speed_cubed + effect.heat, @heat)
+  @clock = flies.choose(@clock + effect.shortcut.scale_add(-course.radian_seconds, period), @clock)
 
-  is_covered = (effect.strain <= quick_pass.max_strain)
-    & (effect.sink >= course.min_sink)
-    & (height >= course.min_height)
-    & (height <= course.max_height)
+  errors = quick_pass.errors(effect.strain, Row(course.top_height) - height)
+  clock_error = errors.sink.scale_add(8.0 * course.radian_seconds, @clock_error)
+  @clock_error = flies.choose(period_error.scale_add(1.5, clock_error), @clock_error)
 
   // At a given heat, the kicks go as w^2.5 / √a, and a deep bite feeds on itself. These errors are
   // shares.
-  inverse_w = speed_cubed.mul_add(0.56, 0.52)
-  sensitivity = ellipse.inverse_a().mul_add(0.51, 2.5 * inverse_w)
-  kick_error = @closeness_error.mul_add(sensitivity, drift + burned_error + bias)
-  a_error = @closeness_error * ellipse.inverse_a()
+  a_error = @closeness_error * ellipse.inverse_a
+  w_error = @closeness_error * speed_cubed.polynomial([0.52, 0.56])
+  kick_error =
+    a_error.scale_add(0.51, w_error.scale_add(2.5, drift + burned_error + Row(course.bias)))
   closing_error = (1.1 * effect.bite).mul_add(kick_error + a_error, kick_error)
-    + effect.closing_error
-    + rounding * (noise / F32.epsilon())
+    + errors.closing
+    + Row(rounding * (noise / F32.epsilon()))
+  closeness_error =
+    effect.closing.mul_add(closing_error, @closeness.scale_add(rounding, @closeness_error))
+  @closeness_error = flies.choose(closeness_error, @closeness_error)
+  @closeness = flies.choose(@closeness + effect.closing, @closeness)
 
   // The planned heat rises with the sink, which goes as the bite, and falls with the lost speed.
-  (sinking, slowing) = (effect.sink * effect.bite.mul_add(3.5, 1.02), 1.5 * effect.loss)
-  shift = (sinking - slowing).mul_add(
-    kick_error,
-    sinking.mul_add(a_error, slowing * inverse_w * @closeness_error),
-  )
-  jitter = if height < course.coarse_height { course.fine_jitter } else { course.coarse_jitter }
-  new_drift = shift.abs() + effect.error + jitter
+  (sinking, slowing) = (effect.sink * effect.bite.polynomial([1.02, 3.5]), 1.5 * effect.loss)
+  shift = sinking.mul_add(kick_error + a_error, slowing * (w_error - kick_error))
+  jitter = height.is_below(Row(course.coarse_height))
+    .choose(Row(course.fine_jitter), Row(course.coarse_jitter))
+  new_drift = shift.abs() + errors.sink + jitter
+  @drift = flies.choose(drift + new_drift, drift)
 
-  Progress {
-    height: height - effect.sink,
-    closeness: @closeness + effect.closing,
-    clock: @clock
-      + effect.shortcut.mul_add(-course.radian_seconds, pace * rise.mul_add(-0.375, axis)),
-    burned,
-    heat: log_density + ellipse.log_speed_cubed() + effect.heat,
-    drift: drift + new_drift,
-    closeness_error: effect.closing.mul_add(
-      closing_error,
-      @closeness.mul_add(rounding, @closeness_error),
-    ),
-    clock_error: effect.error.mul_add(
-      8.0 * course.radian_seconds,
-      pace.mul_add(axis_error, @clock_error),
-    ),
-    burned_error,
-    heat_error: if is_covered { new_drift.mul_add(0.5, drift) } else { F32.infinity() },
-  }
-}
-
-// This is quicker than `clamp`, which takes care over NaNs and zeros.
-inline fn within(value: F32, limit: F32) -> F32 {
-  capped = if value < limit { value } else { limit }
-  if capped > -limit { capped } else { -limit }
+  is_covered = effect.strain.is_below(Row(quick_pass.max_strain))
+    .both(Row(course.min_sink).is_below(effect.sink))
+    .both(Row(course.min_height).is_below(height))
+    .both(height.is_below(Row(course.max_height)))
+  heat_error = is_covered.choose(new_drift.scale_add(0.5, drift), Row(F32.infinity()))
+  @heat_error = flies.choose(heat_error, @heat_error)
+  flies.has_any()
 }
 
 // This is good to 3e-7, for an exponent that's within 20 of 0.
-inline fn exp(exponent: F32) -> F32 {
-  // Adding 1.5 × 2^23 + 127 leaves the biased power of two in the low bits.
-  rounder: F32 = 12_583_039.0
-  whole = exponent.mul_add(1.442695, rounder)
-  rest = (whole - rounder).mul_add(-0.6931472, exponent)
-  polynomial(rest, [1.0000001, 1.0, 0.49998869, 0.16666505, 0.041917546, 0.008369154])
-    * F32.from_bits(whole.bits() <<% 23)
+inline fn exp(exponent: Row) -> Row {
+  whole = exponent.polynomial([rounder, 1.442695])
+  rest = (whole - Row(rounder)).scale_add(-0.6931472, exponent)
+  rest.polynomial([1.0000001, 1.0, 0.49998869, 0.16666505, 0.041917546, 0.008369154])
+    * whole.whole_power_of_two()
 }
 
 // How a campaign ended, or `flying` if that's too close to call. The numbers are only for one that
@@ -292,37 +281,40 @@ inline fn exp(exponent: F32) -> F32 {
 pub data Verdict { status: Status, seconds: F32, seconds_error: F32, fuel: F32, fuel_error: F32 }
 
 // Judges a campaign that doesn't go on. It may have run out of time or fuel some laps ago.
-pub inline fn Progress.verdict(self, course: Course, rounding: F32) -> Verdict {
-  far = 0.25 / @closeness
-  far_error = @closeness_error * far * 4.0
-  height_error = @drift + noise + 3.1 * @closeness_error
-  axis = 0.5 * @height.mul_add(course.scale_height, 1.0) + far
+pub inline fn Progress.verdict(self, lane: Lane, course: Course, rounding: F32) -> Verdict {
+  (height, closeness, burned) = (@height.at[lane], @closeness.at[lane], @burned.at[lane])
+  (heat, margin) = (@heat.at[lane], @heat_error.at[lane] + noise)
+  closeness_error = @closeness_error.at[lane]
+  far = 0.25 / closeness
+  far_error = closeness_error * far * 4.0
+  height_error = @drift.at[lane] + noise + 3.1 * closeness_error
+  axis = 0.5 * height.mul_add(course.scale_height, 1.0) + far
   pace = F32(pi) * course.radian_seconds * axis.sqrt()
-  seconds = @clock + pace * axis
-  seconds_error = @clock_error
-    + seconds * (rounding + course.period_error)
+  seconds = @clock.at[lane] + pace * axis
+  seconds_error = @clock_error.at[lane]
+    + seconds * (rounding + 2.0 * course.period_error)
     + pace * (1.5 * far * far_error + course.scale_height * height_error)
 
   km = course.scale_height * course.radius_km
   orbit = Orbit {
-    periapsis: @height.mul_add(km, course.altitude),
+    periapsis: height.mul_add(km, course.altitude),
     apoapsis: 2.0 * far * course.radius_km - mars_radius,
   }
 
   last_burn = orbit.burn_to(course.top_height.mul_add(km, course.altitude)) / course.exhaust_speed
   last_error =
-    height_error / (course.top_height - @height) + far_error * (1.0 - 1.45 * @closeness) + 2e-6
-  burned_error = @burned_error + @burned * rounding
-  (total, total_error) = (@burned + last_burn, burned_error + last_burn * last_error)
+    height_error / (course.top_height - height) + far_error * (1.0 - 1.45 * closeness) + 2e-6
+  burned_error = @burned_error.at[lane] + burned * (rounding + course.burn_error)
+  (total, total_error) = (burned + last_burn, burned_error + last_burn * last_error)
 
-  is_cool = @heat + @heat_error + noise < course.max_heat
-  is_hot = @heat - @heat_error - noise > course.max_heat
+  is_cool = heat + margin < course.max_heat
+  is_hot = heat - margin > course.max_heat
   is_in_time = seconds + seconds_error < course.max_seconds
   is_late = seconds - seconds_error > course.max_seconds
-  had_fuel = @burned + burned_error <= course.max_burn
-  ran_dry = @burned - burned_error > course.max_burn
-  gets_there = is_cool & is_in_time & (@closeness - @closeness_error > course.target_closeness)
-  is_aloft = (@heat_error < 0.1) & (@closeness + @closeness_error < course.top_closeness)
+  had_fuel = burned + burned_error <= course.max_burn
+  ran_dry = burned - burned_error > course.max_burn
+  gets_there = is_cool & is_in_time & (closeness - closeness_error > course.target_closeness)
+  is_aloft = (margin < 0.1) & (closeness + closeness_error < course.top_closeness)
 
   var status = flying
   if gets_there & (total + total_error < course.max_burn) { status = Ending.finished.status() }

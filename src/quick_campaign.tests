@@ -2,25 +2,27 @@ import random
 import ./air { Air, Weather }
 import ./campaign { ending_of }
 import ./fleet
+import ./row { lanes }
 import ./samples
 
-fn estimate(mission: Mission, course: Course, seed: Int, number: Int) -> Verdict {
-  var progress = course.start(), weather = Weather.new(mission.air, seed, number), laps = 0
-  while progress.goes_on(course) {
-    laps += 1
-    progress = progress.after_lap(course, weather.log_factor(), rounding_on(laps))
-    weather = weather.next(mission.air)
+// Estimates a campaign in each lane, numbered from 0.
+fn estimate(air: Air, course: Course, seed: Int) -> List<Verdict> {
+  var progress = course.start(), lap = 1
+  var weather = List.filled_by(lanes, number => Weather.new(air, seed, number))
+  while progress.fly_lap(course, Row.by(lane => weather[lane].log_factor()), rounding_on(lap)) {
+    for edit it in weather { it = it.next(air) }
+    lap += 1
   }
 
-  progress.verdict(course, rounding_by(laps))
+  List.filled_by(lanes, lane => progress.verdict(lane, course, rounding_by(lap)))
 }
 
-// Flies each campaign both ways, and returns how many the estimate was sure of.
-fn compare(mission: Mission, band: Band, seed: Int, count: Size) -> Int {
-  course = Course.of(mission, band) else return 0
+// Flies those campaigns both ways, and returns how many the estimate was sure of.
+fn compare(mission: Mission, band: Band, seed: Int) -> Int {
+  verdicts = estimate(mission.air, Course.of(mission, band) else return 0, seed)
   var sure = 0
-  for outcome in fleet.fly(mission, band, seed, 0, count) {
-    verdict = estimate(mission, course, seed, outcome.number)
+  for outcome in fleet.fly(mission, band, seed, 0, lanes) {
+    verdict = verdicts[outcome.number]
     ending = ending_of(verdict.status) else continue
     sure += 1
     expect ending == outcome.ending
@@ -36,25 +38,46 @@ fn compare(mission: Mission, band: Band, seed: Int, count: Size) -> Int {
 test "the estimate is sure of most of the example's campaigns, and right about them" {
   set_time_limit(120s)
   (low, high) = each((0.03, 0.12), (0.06, 0.12), (0.075, 0.3), (0.18, 0.36))
-  expect compare(samples.orbiter(), Band { low: F32(low), high: F32(high) }, 1, 32) >= 28
+  expect compare(samples.orbiter(), Band { low: F32(low), high: F32(high) }, 1) >= lanes * 7 / 8
 }
 
 test "it tells the endings apart when several are close" {
-  expect compare(samples.tight_mission(), Band { low: 0.12, high: 0.3 }, 7, 1000) > 850
+  var sure = 0
+  for seed in 0..20 {
+    sure += compare(samples.tight_mission(), Band { low: 0.12, high: 0.3 }, seed)
+  }
+
+  expect sure > 17 * lanes
 }
 
 test "what it's sure of in a generated mission is right" (seed: Int) {
   var rng = random.new(seed)
   (mission, band) = samples.any_study(edit rng, 100.0)
-  _ = compare(mission, band, seed, 32)
+  _ = compare(mission, band, seed)
 }
 
 test "a heating on the band's edge or at the limit is too close to call" {
   course = Course.of(samples.orbiter(), Band { low: 0.1, high: 0.4 }) else panic("it's covered")
   heat = each(-course.half_width, course.half_width, course.max_heat) + F32(each(-1e-5, 1e-5))
-  progress = Progress { ..course.start(), heat }
-  expect not progress.goes_on(course)
-  expect progress.verdict(course, 0.0).status == flying
+  progress = Progress { ..course.start(), heat: Row(heat) }
+  expect not progress.goes_on(course).has_any()
+  expect progress.verdict(0, course, 0.0).status == flying
+}
+
+test "an estimate that has stopped doesn't change while the lanes beside it fly on" {
+  given = samples.tight_mission()
+  course = Course.of(given, Band { low: 0.12, high: 0.3 }) else panic("it's covered")
+  var progress = course.start(), rng = random.new(1)
+  while progress.goes_on(course).has_any() {
+    before = copy progress
+    _ = progress.fly_lap(course, Row.by(_ => 0.4 * rng.normal32_pair().0), 1e-7)
+    went_on = before.goes_on(course)
+    for lane in 0..lanes {
+      if went_on.at[lane] { continue }
+      expect progress.verdict(lane, course, 0.0) == before.verdict(lane, course, 0.0)
+      expect not progress.goes_on(course).at[lane]
+    }
+  }
 }
 
 test "air that doesn't scatter isn't estimated, since its roundings wouldn't be independent" {
@@ -66,6 +89,6 @@ test "air that doesn't scatter isn't estimated, since its roundings wouldn't be 
 test "the quick exponential is close to the library's" {
   for i in -2000..=2000 {
     exponent = F32(i) / 100.0
-    expect (F64(exp(exponent)) / F64(exponent).exp()).is_near(1.0, 3e-7)
+    expect (F64(exp(Row(exponent)).at[0]) / F64(exponent).exp()).is_near(1.0, 3e-7)
   }
 }

@@ -27,37 +27,32 @@ fn half_period(orbit: Orbit) -> F64 {
 fn expect_within_bounds(approach: Approach, layer: Layer, full: Departure, unit: F64) -> Bool {
   (before, after, height) = (approach.orbit, full.orbit, F64(layer.scale_height))
   density = F64(approach.log_density).exp()
-  ellipse = Ellipse {
-    radius: F32(radius(before.periapsis) / unit),
-    closeness: F32(0.5 * unit / radius(before.apoapsis)),
-  }
+  closeness = F32(0.5 * unit / radius(before.apoapsis))
+  ellipse = Ellipse(Row(F32(radius(before.periapsis) / unit)), Row(closeness))
+  drag = 2000.0 * F64(approach.drag) * density * (tau * height * unit).sqrt()
+  quick = fly(ellipse, F32(height / unit), Row(F32(drag)))
+  if not (quick.strain.at[0] < max_strain) { return false }
 
-  quick = fly(Dive {
-    ellipse,
-    scale_height: F32(height / unit),
-    depth: (layer.top - before.periapsis) / layer.scale_height,
-    drag: F32(2000.0 * F64(approach.drag) * density * (tau * height * unit).sqrt()),
-  })
-
-  if not (quick.strain <= max_strain) { return false }
+  bounds = errors(quick.strain, Row((layer.top - before.periapsis) / layer.scale_height))
+  error = bounds.sink.at[0]
   closing = 0.5 * unit * (1.0 / radius(after.apoapsis) - 1.0 / radius(before.apoapsis))
-  room = closing * (quick.closing_error + noise) + 6e-8 * ellipse.closeness
+  room = closing * (bounds.closing.at[0] + noise) + 6e-8 * closeness
   if not layer.lets_out(after) {
-    expect ellipse.closeness + quick.closing + room > 0.5 * unit / radius(layer.top)
+    expect closeness + quick.closing.at[0] + room > 0.5 * unit / radius(layer.top)
     return false
   }
 
-  expect closing.is_near(quick.closing, room)
+  expect closing.is_near(quick.closing.at[0], room)
 
   sink = (F64(before.periapsis) - F64(after.periapsis)) / height
-  expect sink.is_near(quick.sink, quick.error + 8e-6 / height)
+  expect sink.is_near(quick.sink.at[0], error + 8e-6 / height)
 
   speed = (mars_gravity / unit).sqrt()
   heat = (F64(full.heating) / (5e4 * density * speed.powi(3))).ln()
-  expect heat.is_near(ellipse.log_speed_cubed() + quick.heat, quick.error + noise)
+  expect heat.is_near(ellipse.log_speed_cubed.at[0] + quick.heat.at[0], error + noise)
 
-  seconds = half_period(before) + half_period(after) - quick.shortcut * unit / speed
-  expect seconds.is_near(full.seconds, 8.0 * quick.error * unit / speed + 4e-7 * seconds)
+  seconds = half_period(before) + half_period(after) - quick.shortcut.at[0] * unit / speed
+  expect seconds.is_near(full.seconds, 8.0 * error * unit / speed + 4e-7 * seconds)
   true
 }
 
@@ -90,5 +85,3 @@ test "most of those passes are gentle enough to compare" {
   for _ in 0..500 { compared += compare_passes(edit rng) }
   expect compared > 300 * lanes
 }
-
-expect polynomial(2.0, [1.0, 10.0, 100.0]) == 421.0
