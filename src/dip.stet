@@ -4,7 +4,7 @@ import ./air { Weather }
 import ./campaign { Campaign, layer_of }
 import ./mission { Mission }
 import ./orbit { Orbit }
-import ./pass { Passes, lanes }
+import ./pass { Approaches }
 
 // Returns the lowest periapsis at which a pass through the median air neither crashes nor goes over
 // this heating. It's the top of the air if every pass would.
@@ -26,9 +26,6 @@ fn stays_under(heating: F32, orbit: Orbit, mission: Mission) -> Bool {
   median = Weather { key: 0, counter: 0, bias: 0.0, scatter: 0.0 }
   approach = Campaign { orbit, weather: median }.approach(mission)
   layer = layer_of(mission)
-  var passes = Passes.new()
-  for lane in 0..lanes { passes.plan(lane, approach, layer) }
-  passes.fly(layer)
-  flown = passes.departure(0)
+  flown = pass.fly(Approaches.by(_ => approach), layer).get(0)
   layer.lets_out(flown.orbit) and flown.heating <= heating
 }

@@ -4,7 +4,8 @@ import ./bands { Band }
 import ./campaign { Campaign, Ending, Status, ending_of, flying, layer_of }
 import ./mission { Mission }
 import ./orbit { Orbit }
-import ./pass { Lane, Passes, Row, lanes, zeros }
+import ./pass { Approaches }
+import ./row { Lane, Row, lanes, zeros }
 
 // How a campaign ended. For one that failed, the time and the fuel leave out its last lap.
 pub data Outcome { number: Int, ending: Ending, seconds: F32, fuel_used: F32 }
@@ -24,28 +25,28 @@ type Fleet {
 
 inline fn Fleet.get(self, lane: Lane) -> Campaign {
   Campaign {
-    orbit: Orbit { periapsis: @periapsis[lane], apoapsis: @apoapsis[lane] },
+    orbit: Orbit { periapsis: @periapsis.at[lane], apoapsis: @apoapsis.at[lane] },
     weather: Weather {
       key: @key[lane],
       counter: @counter[lane],
-      bias: @bias[lane],
-      scatter: @scatter[lane],
+      bias: @bias.at[lane],
+      scatter: @scatter.at[lane],
     },
-    seconds: @seconds[lane],
-    fuel_used: @fuel_used[lane],
+    seconds: @seconds.at[lane],
+    fuel_used: @fuel_used.at[lane],
     status: @status[lane],
   }
 }
 
 inline fn Fleet.set(edit self, lane: Lane, value: Campaign) {
-  @periapsis[lane] = value.orbit.periapsis
-  @apoapsis[lane] = value.orbit.apoapsis
+  @periapsis.at[lane] = value.orbit.periapsis
+  @apoapsis.at[lane] = value.orbit.apoapsis
   @key[lane] = value.weather.key
   @counter[lane] = value.weather.counter
-  @bias[lane] = value.weather.bias
-  @scatter[lane] = value.weather.scatter
-  @seconds[lane] = value.seconds
-  @fuel_used[lane] = value.fuel_used
+  @bias.at[lane] = value.weather.bias
+  @scatter.at[lane] = value.weather.scatter
+  @seconds.at[lane] = value.seconds
+  @fuel_used.at[lane] = value.fuel_used
   @status[lane] = value.status
 }
 
@@ -55,12 +56,9 @@ simd fn Fleet.fly_lap(edit self, mission: Mission, band: Band) {
     if (old self).get(lane).ending() is not none { identical(@get(lane), (old self).get(lane)) }
   }
 
-  layer = layer_of(mission)
-  var passes = Passes.new()
-  for lane in 0..lanes { passes.plan(lane, @get(lane).approach(mission), layer) }
-  passes.fly(layer)
+  flown = pass.fly(Approaches.by(lane => @get(lane).approach(mission)), layer_of(mission))
   for lane in 0..lanes {
-    @set(lane, @get(lane).after_lap(passes.departure(lane), mission, band))
+    @set(lane, @get(lane).after_lap(flown.get(lane), mission, band))
   }
 }
 

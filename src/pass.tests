@@ -1,4 +1,7 @@
+import random
+import ./one_lane
 import ./plain { Lap }
+import ./samples
 
 fn Lap.approach(self) -> Approach {
   orbit = Orbit { periapsis: F32(@periapsis), apoapsis: F32(@apoapsis) }
@@ -9,13 +12,7 @@ fn Lap.layer(self) -> Layer { Layer { scale_height: F32(@scale_height), top: F32
 
 // Flies one approach in a given lane, and another in all the rest.
 fn fly_among(approach: Approach, at: Lane, others: Approach, layer: Layer) -> Departure {
-  var passes = Passes.new()
-  for lane in 0..lanes {
-    passes.plan(lane, if lane == at { approach } else { others }, layer)
-  }
-
-  passes.fly(layer)
-  passes.departure(at)
+  fly(Approaches.by(lane => if lane == at { approach } else { others }), layer).get(at)
 }
 
 fn fly_alone(lap: Lap) -> Departure { fly_among(lap.approach(), 0, lap.approach(), lap.layer()) }
@@ -167,7 +164,7 @@ test "a pass is the same in any lane, whatever happens beside it" {
 test "the quick power of two is close to the library's" {
   for i in -10_000..=10_000 {
     exponent = F32(i) / 100.0
-    expect (F64(power_of_two(exponent)) / F64(exponent).exp2()).is_near(1.0, 4e-6)
+    expect (F64(power_of_two(Row(exponent)).at[0]) / F64(exponent).exp2()).is_near(1.0, 4e-6)
   }
 }
 
@@ -177,4 +174,28 @@ test "a graze, whose steps are all equally hot, gets the heating of the air's to
   expected = 0.5 * 1e-13 * (1000.0 * F64(lap.approach().orbit.periapsis_speed())).powi(3) / 1e4
   flown = fly_among(lap.approach(), 0, others.approach(), usual.layer())
   expect F64(flown.heating).is_near(expected, 1e-4 * expected)
+}
+
+test "each lane gets the very bits that the untuned integrator does" (seed: Int) {
+  var rng = random.new(seed)
+  top = samples.between(edit rng, 50.0, 1000.0)
+  layer = Layer { scale_height: samples.between(edit rng, 1.0, 50.0), top }
+  approaches = List.filled_by(lanes, _ => Approach {
+    orbit: Orbit {
+      periapsis: top - samples.between(edit rng, if rng.below(4) == 0 { 1e-6 } else { 10.0 }, top),
+      apoapsis: top + samples.between(edit rng, 0.01, 499_000.0),
+    },
+    drag: samples.between(edit rng, 1e-4, 10.0),
+    log_density: if rng.below(8) == 0 {
+      F32(rng.below(400) - 200)
+    } else {
+      samples.between(edit rng, 1e-12, 1e-4).ln()
+    },
+  })
+
+  flown = fly(Approaches.by(lane => approaches[lane]), layer)
+  for lane, approach in approaches {
+    // Compared as text, so that a NaN matches a NaN.
+    expect "{flown.get(lane)}" == "{one_lane.fly(approach, layer)}"
+  }
 }

@@ -1,7 +1,8 @@
 import math { pi, tau }
 import random
 import ./orbit { Orbit, mars_gravity, mars_radius }
-import ./pass { Approach, Departure, Layer, Passes, lanes }
+import ./pass { Approach, Approaches, Departure, Layer }
+import ./row { lanes }
 import ./samples { between }
 
 // Rounding scatters the full integrator's densities by 1.7e-6, and by 1e-5 once in a million.
@@ -59,17 +60,13 @@ fn expect_within_bounds(approach: Approach, layer: Layer, full: Departure, unit:
 // Returns how many of the passes were gentle enough to compare.
 fn compare_passes(edit rng: random.Rng) -> Int {
   layer = Layer { scale_height: between(edit rng, 5.0, 16.5), top: 250.0 }
-  var passes = Passes.new(), approaches = List<Approach>(), compared = 0
-  for lane in 0..lanes {
-    approaches.push(any_approach(edit rng, layer))
-    passes.plan(lane, approaches[lane], layer)
-  }
-
-  passes.fly(layer)
+  approaches = List.filled_by(lanes, _ => any_approach(edit rng, layer))
+  flown = pass.fly(Approaches.by(lane => approaches[lane]), layer)
+  var compared = 0
   for lane, approach in approaches {
     change = F64(max_radius_change) * (2.0 * rng.float() - 1.0)
     unit = radius(approach.orbit.periapsis) / (1.0 + change)
-    compared += Int(expect_within_bounds(approach, layer, passes.departure(lane), unit))
+    compared += Int(expect_within_bounds(approach, layer, flown.get(lane), unit))
   }
 
   compared
