@@ -3,10 +3,15 @@
 // The peak heating that each pass aims for, in W/cm².
 pub data Band { low: F32, high: F32 } where 0.0 < low < high
 
-pub inline fn Band.has(self, heating: F32) -> Bool { (@low <= heating) & (heating <= @high) }
-
 // The air's uncertainty is a factor, so this is the geometric mean.
 pub inline fn Band.middle(self) -> F32 { @low.sqrt() * @high.sqrt() }
+
+// A band as a lane steers by it. It has no rule to test, since a guard would stop a vector loop.
+pub data Aim { low: F32, middle: F32, high: F32 }
+
+pub fn Band.aim(self) -> Aim { Aim { low: @low, middle: @middle(), high: @high } }
+
+pub inline fn Aim.has(self, heating: F32) -> Bool { (@low <= heating) & (heating <= @high) }
 
 pub Band is Shown {
   fn text(self) -> Text { "{@low}:{@high}" }

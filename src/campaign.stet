@@ -1,7 +1,7 @@
 // The rules of one campaign, a lap at a time. A lap runs from apoapsis to apoapsis: a braking pass,
 // and then a burn if one is called for. All of this is inlined into the fleet's vector loops.
 import ./air { Weather }
-import ./bands { Band }
+import ./bands { Aim }
 import ./mission { Mission }
 import ./orbit { Orbit }
 import ./pass { Approach, Departure, Layer }
@@ -58,7 +58,7 @@ pub inline fn Campaign.approach(self, mission: Mission) -> Approach {
 }
 
 // Returns the campaign as it is after a lap whose pass went as `flown` says.
-pub inline fn Campaign.after_lap(self, flown: Departure, mission: Mission, band: Band) -> Campaign {
+pub inline fn Campaign.after_lap(self, flown: Departure, mission: Mission, aim: Aim) -> Campaign {
   claim if @ending() is not none { identical(result, self) }
 
   // A pass that's over the heating limit is always the last, and is never called a success.
@@ -81,7 +81,7 @@ pub inline fn Campaign.after_lap(self, flown: Departure, mission: Mission, band:
   periapsis = if has_arrived {
     mission.air.top_km
   } else {
-    corrected_periapsis(flown, mission, band)
+    corrected_periapsis(flown, mission, aim)
   }
 
   fuel_used = @fuel_used + @fuel_for(flown.orbit.burn_to(periapsis), mission)
@@ -114,10 +114,10 @@ pub inline fn Campaign.after_lap(self, flown: Departure, mission: Mission, band:
 
 // Returns the periapsis for the next pass: higher after one that was too hot for the band, lower
 // after one that was too cool, and otherwise where it is.
-inline fn corrected_periapsis(flown: Departure, mission: Mission, band: Band) -> F32 {
+inline fn corrected_periapsis(flown: Departure, mission: Mission, aim: Aim) -> F32 {
   limit = mission.plan.max_correction_km
-  wanted = correction_gain * mission.air.scale_height_km * (flown.heating / band.middle()).ln()
-  lift = if band.has(flown.heating) { 0.0 } else { min(max(wanted, -limit), limit) }
+  wanted = correction_gain * mission.air.scale_height_km * (flown.heating / aim.middle).ln()
+  lift = if aim.has(flown.heating) { 0.0 } else { min(max(wanted, -limit), limit) }
   min(flown.orbit.periapsis + lift, mission.air.top_km)
 }
 

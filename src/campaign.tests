@@ -1,6 +1,7 @@
+import ./bands { Band }
 import ./samples
 
-const band = Band { low: 0.1, high: 0.4 }  // Its middle is 0.2.
+const band = Band { low: 0.1, high: 0.4 }.aim()  // Its middle is 0.2.
 
 fn fresh() -> Campaign { Campaign.new(samples.orbiter(), 1, 0) }
 

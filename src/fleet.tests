@@ -22,6 +22,23 @@ test "a campaign ends exactly the same alone as in a crowd" {
   }
 }
 
+test "campaigns of different bands can share a fleet" {
+  entries = List.filled_by(lanes + 9, number => Entry {
+    band: [band, Band { low: 0.05, high: 0.2 }][number % 2],
+    number,
+  })
+
+  fly_each(
+    short_mission([]),
+    7,
+    entries.size,
+    at => entries[at],
+    (at, outcome) => {
+      expect fly(short_mission([]), entries[at].band, 7, at, 1) == [outcome]
+    },
+  )
+}
+
 test "a craft that's too light for its band crashes" {
   feather = short_mission([(`"area_m2": 25`, `"area_m2": 25000`)])
   expect fly(feather, band, 1, 0, 20).all(it => it.ending == :crashed)
