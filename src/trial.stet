@@ -42,7 +42,7 @@ pub fn Tally.flown(self) -> Int { @finished + @failed() }
 pub fn Tally.mean_weeks(self) -> F64 { @total_weeks / F64(@finished) }
 pub fn Tally.mean_fuel(self) -> F64 { @total_fuel / F64(@finished) }
 
-fn Tally.add(edit self, outcome: Outcome) {
+pub fn Tally.add(edit self, outcome: Outcome) {
   // A campaign is counted once, under its own ending and no other.
   claim every ending: Ending {
     @count(ending) == (old self).count(ending) + if ending == outcome.ending { 1 } else { 0 }
@@ -64,7 +64,7 @@ fn Tally.add(edit self, outcome: Outcome) {
   }
 }
 
-fn Tally.join(edit self, other: Tally) {
+pub fn Tally.join(edit self, other: Tally) {
   claim every ending: Ending {
     @count(ending) == (old self).count(ending) + other.count(ending)
   }

@@ -1,0 +1,30 @@
+import random
+import ./samples
+
+fn expect_agreement(mission: Mission, all: [Band], seed: Int, campaigns: Int) {
+  covered = all.filter(band => Course.of(mission, band) is not none)
+  courses = covered.filter_map(band => Course.of(mission, band))
+  for at, Estimate { tally, weeks_error, fuel_error } in run(
+    mission, covered, courses, seed, campaigns,
+  ) {
+    full = trial.run(mission, covered[at], seed, campaigns).tally
+    expect Tally { ..tally, total_weeks: full.total_weeks, total_fuel: full.total_fuel } == full
+
+    // The two add up their campaigns in different orders.
+    expect tally.total_weeks.is_near(full.total_weeks, weeks_error + 1e-12 * full.total_weeks)
+    expect tally.total_fuel.is_near(full.total_fuel, fuel_error + 1e-12 * full.total_fuel)
+  }
+}
+
+test "a survey has the counts and the worst cases of flying every campaign in full" {
+  set_time_limit(120s)
+  all = [Band { low: 0.2, high: 0.6 }, Band { low: 0.12, high: 0.3 }, Band { low: 0.05, high: 0.2 }]
+  mission = each(samples.tight_mission(), samples.short_mission([]))
+  expect_agreement(mission, all, 7, each(1, min_batch, 3 * min_batch + 5))
+}
+
+test "so has a survey of a generated mission" (seed: Int) {
+  var rng = random.new(seed)
+  (mission, band) = samples.any_study(edit rng, 40.0)
+  expect_agreement(mission, [band, Band { ..band, high: 1.5 * band.high }], seed, lanes)
+}
