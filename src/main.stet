@@ -1,12 +1,11 @@
 import cli
 import io
-import parallel
 import system
 import ./bands { Band }
 import ./choice { Percent }
 import ./mission
 import ./report
-import ./trial
+import ./study
 
 type Campaigns = Int where it >= 1
 
@@ -42,7 +41,7 @@ fn main() -> u8 {
 
   limit = given.craft.heating_limit_w_cm2
   candidates = if options.bands.is_empty() { bands.spread_below(limit) } else { options.bands }
-  trials = parallel.map(candidates, band => trial.run(given, band, options.seed, options.campaigns))
+  trials = study.run(given, candidates, options.seed, options.campaigns, options.allow)
   best = choice.recommend(trials, options.allow)
   io.write_stdout(report.text(given, trials, best, options.allow)) catch e {
     return complain(lost_output, "the output is incomplete: {e}")

@@ -37,7 +37,7 @@ fn comparison(trials: [Trial], best: Size?, allowed: Percent) -> Text {
 }
 
 // A small craft burns grams, so a number under 1 gets more places.
-fn amount(number: F64) -> Text {
+pub fn amount(number: F64) -> Text {
   number.to_fixed(if number < 1.0 { 3 } else { 1 })
 }
 

@@ -1,0 +1,68 @@
+import random
+import ./samples
+
+fn report_on(mission: Mission, trials: [Trial], allowed: Percent) -> Text {
+  report.text(mission, trials, choice.recommend(trials, allowed), allowed)
+}
+
+fn expect_same_report(mission: Mission, all: [Band], seed: Int, campaigns: Int, allowed: Percent) {
+  full = all.map(it => trial.run(mission, it, seed, campaigns))
+  quick = run(mission, all, seed, campaigns, allowed)
+  expect report_on(mission, quick, allowed) == report_on(mission, full, allowed)
+}
+
+const band = Band { low: 0.12, high: 0.3 }
+
+test "the report is the one from flying every campaign in full" {
+  set_time_limit(120s)
+  over_the_limit = Band { low: 0.5, high: 0.9 }  // It isn't estimated.
+  mission = each(samples.tight_mission(), samples.short_mission([]))
+  expect_same_report(mission, [over_the_limit][..] + bands.spread_below(0.6), 3, each(1, 100), 20)
+}
+
+test "so is the report on a generated mission" (seed: Int) {
+  var rng = random.new(seed)
+  (mission, drawn) = samples.any_study(edit rng, 40.0)
+  all = [drawn, Band { ..drawn, high: drawn.high * samples.between(edit rng, 1.0, 2.0) }]
+  expect_same_report(mission, all, seed, 1 + rng.below(48), 100)
+}
+
+test "bands that are too close to tell apart are flown in full, so the first wins a tie" {
+  mission = samples.short_mission([(`"max_weeks"`, `"max_correction_km": 0, "max_weeks"`)])
+  all = [band, Band { low: 0.05, high: 0.1 }, band]
+  expect run(mission, all, 1, 20, 100) == all.map(it => trial.run(mission, it, 1, 20))
+}
+
+fn estimate_of(weeks: F64, fuel: F64, overheated: Size = 0) -> Estimate {
+  tally = Tally { finished: 10, overheated, total_weeks: 10.0 * weeks, total_fuel: 10.0 * fuel }
+  Estimate { tally, weeks_error: 0.1, fuel_error: 0.1 }
+}
+
+test "a mean is settled once its whole range prints the same" {
+  expect is_settled(estimate_of(15.13, 13.87))
+  expect not is_settled(estimate_of(15.145, 13.87))
+  expect not is_settled(estimate_of(15.13, 13.855))
+  expect is_settled(Estimate { tally: Tally { crashed: 3 } })
+}
+
+test "only acceptable bands can tie for the quickest" {
+  (quick, near, slow) = (estimate_of(15.0, 1.0), estimate_of(15.015, 1.0), estimate_of(15.03, 1.0))
+  expect tied_for_quickest([near, slow, quick], 1) == [0, 2]
+  expect tied_for_quickest([quick, slow, estimate_of(15.0, 1.0, overheated: 1)], 1).is_empty()
+}
+
+test "a sample settles a mean whose bound is too wide, unless it's far too wide" {
+  set_time_limit(120s)
+  mission = samples.short_mission([])
+  course = Course.of(mission, band) else panic("it's covered")
+  estimate = survey.run(mission, [band], [course], 1, 3 * first_sample)[0]
+  (full, finished) =
+    (trial.run(mission, band, 1, 3 * first_sample).tally, F64(estimate.tally.finished))
+
+  wide = Estimate { ..estimate, fuel_error: 0.051 * finished }
+  settled = settle(wide, mission, band, course, 1) else panic("the sample narrows it enough")
+  expect (settled.total_fuel - full.total_fuel).abs() < 0.18 * estimate.fuel_error
+  expect (settled.total_weeks - full.total_weeks).abs()
+    < (estimate.tally.total_weeks - full.total_weeks).abs()
+  expect settle(Estimate { ..estimate, fuel_error: finished }, mission, band, course, 1) is none
+}
