@@ -97,7 +97,7 @@ pub fn Course.of(mission: Mission, band: Band) -> Course? {
   // the largest correction is rounded the same way each time, unless it's a round number.
   jitter = 2.4e-5 / (scale_height * scale_height)
   is_round = plan.max_correction_km + 128.0 - 128.0 == plan.max_correction_km
-  steady_jitter = 5e-8 + if is_round { 0.0 } else { coarse_rounding / scale_height }
+  steady_jitter = 3e-8 + if is_round { 0.0 } else { coarse_rounding / scale_height }
 
   Course {
     altitude: F32(altitude),
@@ -233,7 +233,7 @@ pub simd fn Progress.fly_lap(edit self, course: Course, weather: Row, rounding: 
   @heat = flies.choose(log_density + ellipse.log_speed_cubed + effect.heat, @heat)
   @clock = flies.choose(@clock + effect.shortcut.scale_add(-course.radian_seconds, period), @clock)
 
-  errors = quick_pass.errors(effect.strain, Row(course.top_height) - height)
+  errors = effect.errors(Row(course.top_height) - height)
   clock_error = errors.sink.scale_add(8.0 * course.radian_seconds, @clock_error)
   @clock_error = flies.choose(period_error.scale_add(1.5, clock_error), @clock_error)
 

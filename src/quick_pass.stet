@@ -11,7 +11,7 @@
 import ./row { Row }
 
 // The range of passes that the bounds hold for.
-pub const max_strain: F32 = 0.67
+pub const max_strain: F32 = 0.74
 pub const min_depth: F32 = 5.0  // scale heights below the top of the air
 pub const max_radius_change: F32 = 0.015
 pub const min_scale_height: F32 = 5.0 / 3500.0
@@ -52,7 +52,9 @@ pub data Effect {
   heat: Row,      // ln of the peak heating over the planned periapsis's
   shortcut: Row,  // how much sooner the next apoapsis comes, in radians of a circular orbit
 
-  // This grows with each thing that the three steps take to be small.
+  // The three steps take the drag to be small, and the arc through the air. The hardness measures
+  // the first, and the strain both.
+  hardness: Row,
   strain: Row,
 }
 
@@ -68,43 +70,46 @@ pub inline fn fly(ellipse: Ellipse, scale_height: F32, drag: Row) -> Effect {
   pull = 1.5 * w * ellipse.inverse_a
 
   bend =
-    a.mul_add(a.polynomial([-0.12782786, 0.25348924]), spread.polynomial([0.06260755, 0.026531628]))
+    a.mul_add(a.polynomial([-0.1279457, 0.2535372]), spread.polynomial([0.06262753, 0.02471242]))
   first = loss * spread.mul_add(bend, Row(1.0 / 6.0))
 
   middle_drop = first * pull
-  middle = loss * middle_drop.polynomial([0.66666145, 2.0 / 3.0, 1.0 / 3.0])
+  middle = loss * middle_drop.polynomial([0.6666623, 2.0 / 3.0, 1.0 / 3.0])
 
   // At its hottest, the craft is lower than was planned, and has taken half of its loss.
   even_loss = first.scale_add(2.0, middle)
   denser = middle_drop.mul_add(
-    middle_drop.polynomial([1.4005516, 2.4358527]),
-    even_loss.scale_add(-0.6355158, thinness.polynomial([1.0, 1.382977])),
+    middle_drop.polynomial([1.432726, 0.9261772]),
+    even_loss.scale_add(-0.6163307, thinness.polynomial([1.0, 1.338366])),
   )
-  heat = middle_drop.mul_add(denser, even_loss * even_loss.polynomial([-0.75, 0.16868932]))
+  heat = middle_drop.mul_add(denser, even_loss * even_loss.polynomial([-0.75, 0.1647251]))
 
   // The last step's loss is the first's, and this extra.
-  lever =
-    loss.scale_add(2.316082, thinness.scale_add(-11.224361, spread.polynomial([4.0, -2.7143342])))
+  lever = loss.scale_add(2.114998, thinness.scale_add(-11.7156, spread.polynomial([4.0, -2.51476])))
   last_drop = first.mul_add(lever, middle) * pull
-  extra = first * last_drop * last_drop.polynomial([1.0, 0.5099231, 0.14115667, 0.34505866])
+  extra = first * last_drop * last_drop.polynomial([1.0, 0.5089982, 0.1669006, 0.3204126])
 
   total = even_loss + extra
   growth = total.polynomial([1.0, 0.5, 1.0 / 6.0])
   kicks = total * w * growth
   bite = kicks * ellipse.inverse_a
-  strain = (spread + loss).scale_add(3.0, bite)
+  hardness = loss.scale_add(3.0, bite)
+  strain = spread.scale_add(3.0, hardness)
 
   // The outer kicks lower the periapsis, and their difference swings the orbit around.
   swing = extra * pull
-  sag = loss.scale_add(35.551225, spread.polynomial([1.0666098, 18.278928]))
+  sag = swing.mul_add(
+    loss.polynomial([1.703223, 38.91107]),
+    spread.scale_add(0.3748715, 1.602454 * middle_drop),
+  )
   sink = (first.scale_add(2.0, extra) * growth).mul_add(
-    pull * thinness.polynomial([0.999836, -1.4558418]),
-    swing * swing.mul_add(sag, 1.9881085 * middle_drop),
+    pull * thinness.polynomial([0.9998159, -1.469219]),
+    swing * sag,
   )
 
   closing = sink.mul_add(-0.5 * thinness, kicks) * (ellipse.inverse_product * a)
-  shortcut = swing * ellipse.root * (1.4 * scale_height.sqrt())
-  Effect { closing, bite, loss: total, sink, heat, shortcut, strain }
+  shortcut = swing * ellipse.root * (1.3 * scale_height.sqrt())
+  Effect { closing, bite, loss: total, sink, heat, shortcut, hardness, strain }
 }
 
 pub data Errors {
@@ -113,12 +118,15 @@ pub data Errors {
 }
 
 // The depth is the periapsis's below the top of the air, in scale heights.
-pub inline fn errors(strain: Row, depth: Row) -> Errors {
-  cube = strain * strain * strain
-  coarseness = cube * cube.polynomial([0.008, 0.21])
+pub inline fn Effect.errors(self, depth: Row) -> Errors {
+  square = @strain * @strain
+  coarseness = square * (square * @strain).polynomial([0.0095, 0.21])
 
   // The steps take the air to be ten scale heights deep. This bounds the share that isn't there.
   shortfall = (10.0 - depth).at_least(0.0)
   missing = shortfall * (shortfall * shortfall).polynomial([1e-5, 2.5e-5])
-  Errors { closing: coarseness + missing + 2e-6, sink: missing.mul_add(12.0 * strain, coarseness) }
+  Errors {
+    closing: coarseness.mul_add(@strain, missing + 2e-6),
+    sink: @hardness * missing.scale_add(12.0, coarseness),
+  }
 }

@@ -34,7 +34,7 @@ fn expect_within_bounds(approach: Approach, layer: Layer, full: Departure, unit:
   quick = fly(ellipse, F32(height / unit), Row(F32(drag)))
   if not (quick.strain.at[0] < max_strain) { return false }
 
-  bounds = errors(quick.strain, Row((layer.top - before.periapsis) / layer.scale_height))
+  bounds = quick.errors(Row((layer.top - before.periapsis) / layer.scale_height))
   error = bounds.sink.at[0]
   closing = 0.5 * unit * (1.0 / radius(after.apoapsis) - 1.0 / radius(before.apoapsis))
   room = closing * (bounds.closing.at[0] + noise) + 6e-8 * closeness
