@@ -64,3 +64,13 @@ test "the extreme draws are finite" {
   expect normal(0, 0).is_near(6.66, 0.01)
   expect normal(0xffff_ffff, 0xffff_ffff) == 0.0
 }
+
+test "each lane of the skies follows its campaign's weather" {
+  air = Air { ..breezy, campaign_scatter: 0.4, persistence: F32(each(0.0, 0.9)) }
+  histories = List.filled_by(lanes, lane => history(air, 5, 100 + lane, 2000))
+  var skies = Skies(air, 5, 100)
+  for lap in 0..2000 {
+    for lane, factor in skies.log_factors().at { expect histories[lane][lap].is_near(factor, 1e-6) }
+    skies.move_on(air)
+  }
+}

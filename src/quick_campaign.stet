@@ -79,7 +79,7 @@ pub fn Course.of(mission: Mission, band: Band) -> Course? {
     and 1e-10 <= density <= 1e-4
     and air.at_altitude_km <= 2.0 * coarse_altitude
     and air.fresh_scatter() >= 0.01
-    and air.pass_scatter + air.campaign_scatter <= 2.0
+    and max(air.pass_scatter, air.campaign_scatter) <= 1.0
     and 3.0 * craft.fuel_kg <= 2.0 * craft.mass_kg
     and band.middle() < craft.heating_limit_w_cm2
   if not is_covered { return none }
@@ -231,7 +231,9 @@ pub simd fn Progress.fly_lap(edit self, course: Course, weather: Row, rounding: 
   effect = quick_pass.fly(ellipse, course.scale_height, course.drag * exp(log_density + burned))
   @height = flies.choose(height - effect.sink, height)
   @heat = flies.choose(log_density + ellipse.log_speed_cubed + effect.heat, @heat)
-  @clock = flies.choose(@clock + effect.shortcut.scale_add(-course.radian_seconds, period), @clock)
+  clock = flies.choose(@clock + effect.shortcut.scale_add(-course.radian_seconds, period), @clock)
+  any_flew = @clock.is_any_below(clock)
+  @clock = clock
 
   errors = effect.errors(Row(course.top_height) - height)
   clock_error = errors.sink.scale_add(8.0 * course.radian_seconds, @clock_error)
@@ -265,7 +267,7 @@ pub simd fn Progress.fly_lap(edit self, course: Course, weather: Row, rounding: 
     .both(height.is_below(Row(course.max_height)))
   heat_error = is_covered.choose(new_drift.scale_add(0.5, drift), Row(F32.infinity()))
   @heat_error = flies.choose(heat_error, @heat_error)
-  flies.has_any()
+  any_flew
 }
 
 // This is good to 3e-7, for an exponent that's within 20 of 0.

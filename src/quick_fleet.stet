@@ -1,43 +1,9 @@
 // Estimates campaigns side by side, with one atmosphere in each SIMD lane. All of the bands fly
 // through those atmospheres together, a lap at a time, so each lap's weather is only drawn once.
-import ./air { Air, Weather }
+import ./air { Air, Skies }
 import ./campaign { Status, flying }
 import ./quick_campaign { Course, Progress, Verdict, rounding_by, rounding_on }
 import ./row { Lane, Row, lanes, zeros }
-
-// A Weather in each lane.
-type Skies {
-  key: [u32; lanes] = [0; lanes],
-  counter: [u32; lanes] = [0; lanes],
-  bias: Row = zeros,
-  scatter: Row = zeros,
-}
-
-inline fn Skies.get(self, lane: Lane) -> Weather {
-  Weather {
-    key: @key[lane],
-    counter: @counter[lane],
-    bias: @bias.at[lane],
-    scatter: @scatter.at[lane],
-  }
-}
-
-inline fn Skies.set(edit self, lane: Lane, value: Weather) {
-  (@key[lane], @counter[lane]) = (value.key, value.counter)
-  (@bias.at[lane], @scatter.at[lane]) = (value.bias, value.scatter)
-}
-
-simd fn Skies.start(edit self, air: Air, seed: Int, first: Size) {
-  for lane in 0..lanes { @set(lane, Weather.new(air, seed, first + lane)) }
-}
-
-// Writes each lane's weather for this lap, and moves on to the next.
-simd fn Skies.advance(edit self, air: Air, edit log_factors: Row) {
-  for lane in 0..lanes {
-    log_factors.at[lane] = @get(lane).log_factor()
-    @set(lane, @get(lane).next(air))
-  }
-}
 
 // A Verdict in each lane.
 type Verdicts {
@@ -77,16 +43,17 @@ pub fn fly(
   end: Size,
   note: fn(Size, Size, Verdict),
 ) {
-  var skies = Skies {}, weather = zeros, verdicts = Verdicts {}
+  var verdicts = Verdicts {}
   var progress = courses.map(course => course.start()), aloft = List<Size>()
   for number in first..end by lanes {
-    skies.start(air, seed, number)
+    var skies = Skies(air, seed, number)
     for at in 0..courses.size { aloft.push(at) }
 
     var lap = 0
     while not aloft.is_empty() {
       lap += 1
-      skies.advance(air, edit weather)
+      weather = skies.log_factors()
+      skies.move_on(air)
       rounding = rounding_on(lap)
       for place in reverse 0..aloft.size {
         at = aloft[place]

@@ -67,7 +67,7 @@ pub inline fn fly(ellipse: Ellipse, scale_height: F32, drag: Row) -> Effect {
   // A loss is how much ln w grows. It drops the craft by `pull` times as many scale heights at the
   // next step, and by four times that at the one after.
   loss = drag * (ellipse.radius * ellipse.root)
-  pull = 1.5 * w * ellipse.inverse_a
+  pull = ellipse.inverse_a.polynomial([-1.5, 1.5])  // 1.5 w / a
 
   bend =
     a.mul_add(a.polynomial([-0.1279457, 0.2535372]), spread.polynomial([0.06262753, 0.02471242]))

@@ -61,6 +61,16 @@ pub inline fn Row.whole_power_of_two(self) -> Row {
 
 pub inline fn Row.is_below(self, other: Row) -> Mask { Mask.by(lane => @at[lane] < other.at[lane]) }
 
+// This is quicker than a mask's `has_any`, which has to turn the mask into bytes.
+pub inline fn Row.is_any_below(self, other: Row) -> Bool {
+  var found: u64 = 0
+  for lane in 0..lanes {
+    found |= if @at[lane] < other.at[lane] { u64(1) << lane } else { 0 }
+  }
+
+  found != 0
+}
+
 pub inline fn Mask.by(is_set: fn(Lane) -> Bool) -> Mask {
   var at = [false; lanes]
   for lane in 0..lanes { at[lane] = is_set(lane) }
