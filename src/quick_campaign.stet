@@ -11,7 +11,7 @@ import ./bands { Band }
 import ./campaign { Ending, Status, correction_gain, flying, seconds_per_week, standard_gravity }
 import ./mission { Mission }
 import ./orbit { Orbit, mars_gravity, mars_radius }
-import ./quick_pass { Ellipse }
+import ./quick_pass { Ellipse, Weights }
 import ./row { Lane, Mask, Row, rounder, zeros }
 
 // The error in ln of a pass's density, from roundings that change at each pass.
@@ -207,6 +207,7 @@ pub simd fn Progress.fly_lap(edit self, course: Course, weather: Row, rounding: 
   drift = is_whole.choose(@heat_error.scale_add(-correction_gain, @drift), @drift)
 
   height = @height + lift
+  weights = Weights(Row(course.top_height) - height)
   ellipse = Ellipse(height.polynomial([1.0, course.scale_height]), @closeness)
   rise = lift * course.scale_height
   far = @closeness.inverse()          // twice the apoapsis's radius
@@ -228,14 +229,15 @@ pub simd fn Progress.fly_lap(edit self, course: Course, weather: Row, rounding: 
   (period, period_error) = (pace * rise.scale_add(-1.5, span), pace * far * far_error)
 
   log_density = weather - height
-  effect = quick_pass.fly(ellipse, course.scale_height, course.drag * exp(log_density + burned))
+  effect =
+    quick_pass.fly(ellipse, weights, course.scale_height, course.drag * exp(log_density + burned))
   @height = flies.choose(height - effect.sink, height)
   @heat = flies.choose(log_density + ellipse.log_speed_cubed + effect.heat, @heat)
   clock = flies.choose(@clock + effect.shortcut.scale_add(-course.radian_seconds, period), @clock)
   any_flew = @clock.is_any_below(clock)
   @clock = clock
 
-  errors = effect.errors(Row(course.top_height) - height)
+  errors = effect.errors(weights)
   clock_error = errors.sink.scale_add(8.0 * course.radian_seconds, @clock_error)
   @clock_error = flies.choose(period_error.scale_add(1.5, clock_error), @clock_error)
 

@@ -8,7 +8,7 @@
 //
 // The coefficients that aren't round began as Taylor series. They were then fitted to the 25 steps,
 // which also takes in the thin air that those leave out. The tests check the bounds.
-import ./row { Row }
+import ./row { Row, zeros }
 
 // The range of passes that the bounds hold for.
 pub const max_strain: F32 = 0.74
@@ -44,6 +44,33 @@ pub inline fn Ellipse.new(radius: Row, closeness: Row) -> Ellipse {
   Ellipse { radius, a, w, inverse_a, inverse_product, root, log_speed_cubed }
 }
 
+// The steps' weights. The full integrator crosses ten scale heights, or fewer if the top of the air
+// is nearer than that, and then the outer steps count for less.
+pub data Weights {
+  outer: Row,
+  middle: Row,
+  missing: Row,  // a bound on the share of the air that isn't there
+}
+
+// The depth is the periapsis's below the top of the air, in scale heights.
+pub inline fn Weights.new(depth: Row) -> Weights {
+  var outer = Row(1.0 / 6.0), middle = Row(0.6666623), missing = zeros
+  if depth.is_any_below(Row(10.0)) {
+    shortfall = (10.0 - depth).at_least(0.0)
+    outer = shortfall.mul_add(
+      shortfall.polynomial([-4.192336e-5, 3.58452e-5, -4.807994e-5, 1.463316e-5, -2.136948e-6]),
+      outer,
+    )
+    middle = shortfall.mul_add(
+      shortfall.polynomial([7.443311e-5, -6.672696e-5, 8.3104e-5, -2.40758e-5, 3.256991e-6]),
+      middle,
+    )
+    missing = shortfall * (shortfall * shortfall).polynomial([1.1e-5, 2.8e-5])
+  }
+
+  Weights { outer, middle, missing }
+}
+
 pub data Effect {
   closing: Row,   // how much the closeness grows
   bite: Row,      // how much a falls, as a share of a
@@ -59,7 +86,7 @@ pub data Effect {
 }
 
 // The drag is drag coefficient × area / mass × density × √(2π × scale height × reference radius).
-pub inline fn fly(ellipse: Ellipse, scale_height: F32, drag: Row) -> Effect {
+pub inline fn fly(ellipse: Ellipse, weights: Weights, scale_height: F32, drag: Row) -> Effect {
   (a, w) = (ellipse.a, ellipse.w)
   spread = scale_height * ellipse.inverse_product  // the angle's versine, one scale height up
   thinness = spread * a                            // the scale height over the radius
@@ -71,10 +98,11 @@ pub inline fn fly(ellipse: Ellipse, scale_height: F32, drag: Row) -> Effect {
 
   bend =
     a.mul_add(a.polynomial([-0.1279457, 0.2535372]), spread.polynomial([0.06262753, 0.02471242]))
-  first = loss * spread.mul_add(bend, Row(1.0 / 6.0))
+  first = loss * spread.mul_add(bend, weights.outer)
 
   middle_drop = first * pull
-  middle = loss * middle_drop.polynomial([0.6666623, 2.0 / 3.0, 1.0 / 3.0])
+  middle =
+    loss * middle_drop.mul_add(middle_drop.polynomial([2.0 / 3.0, 1.0 / 3.0]), weights.middle)
 
   // At its hottest, the craft is lower than was planned, and has taken half of its loss.
   even_loss = first.scale_add(2.0, middle)
@@ -117,16 +145,11 @@ pub data Errors {
   sink: Row,     // It also bounds the heat's, and an eighth of the shortcut's.
 }
 
-// The depth is the periapsis's below the top of the air, in scale heights.
-pub inline fn Effect.errors(self, depth: Row) -> Errors {
+pub inline fn Effect.errors(self, weights: Weights) -> Errors {
   square = @strain * @strain
   coarseness = square * (square * @strain).polynomial([0.0095, 0.21])
-
-  // The steps take the air to be ten scale heights deep. This bounds the share that isn't there.
-  shortfall = (10.0 - depth).at_least(0.0)
-  missing = shortfall * (shortfall * shortfall).polynomial([1e-5, 2.5e-5])
   Errors {
-    closing: coarseness.mul_add(@strain, missing + 2e-6),
-    sink: @hardness * missing.scale_add(12.0, coarseness),
+    closing: @strain.mul_add(coarseness + weights.missing, Row(2e-6)),
+    sink: @hardness * weights.missing.mul_add(6.0 * @strain, coarseness),
   }
 }

@@ -31,10 +31,11 @@ fn expect_within_bounds(approach: Approach, layer: Layer, full: Departure, unit:
   closeness = F32(0.5 * unit / radius(before.apoapsis))
   ellipse = Ellipse(Row(F32(radius(before.periapsis) / unit)), Row(closeness))
   drag = 2000.0 * F64(approach.drag) * density * (tau * height * unit).sqrt()
-  quick = fly(ellipse, F32(height / unit), Row(F32(drag)))
+  weights = Weights(Row((layer.top - before.periapsis) / layer.scale_height))
+  quick = fly(ellipse, weights, F32(height / unit), Row(F32(drag)))
   if not (quick.strain.at[0] < max_strain) { return false }
 
-  bounds = quick.errors(Row((layer.top - before.periapsis) / layer.scale_height))
+  bounds = quick.errors(weights)
   error = bounds.sink.at[0]
   closing = 0.5 * unit * (1.0 / radius(after.apoapsis) - 1.0 / radius(before.apoapsis))
   room = closing * (bounds.closing.at[0] + noise) + 6e-8 * closeness
