@@ -32,7 +32,7 @@ pub type Course {
   radius_km: F32,
   scale_height: F32,    // in reference radii
   radian_seconds: F32,  // on a circular orbit there
-  drag: F32,            // a Dive's, in the median air there and at the starting mass
+  drag: F32,            // a quick pass's, in the median air there, at the starting mass
   mass: F32,            // kg
   exhaust_speed: F32,   // km/s
   burn_rate: F32,
@@ -173,11 +173,11 @@ pub fn Course.start(self) -> Progress {
     closeness: Row(@start_closeness),
     clock: Row(@start_clock),
     closeness_error: Row(F32.epsilon() * @start_closeness),
+    clock_error: Row(4.0 * F32.epsilon() * -@start_clock),
   }
 }
 
-// Returns what the rounding on a lap, counting from 1, adds to the error in a sum, as a share of
-// it.
+// Returns the share of a sum that the rounding on a lap adds to its error. Laps count from 1.
 pub inline fn rounding_on(lap: Int) -> F32 { F32.epsilon() * min(1.0, 1.6 / F32(lap).sqrt()) }
 
 // The same, for all of the laps up to this one.
@@ -213,10 +213,12 @@ pub simd fn Progress.fly_lap(edit self, course: Course, weather: Row, rounding: 
   far = @closeness.inverse()          // twice the apoapsis's radius
   far_error = @closeness_error * far  // as a share
 
-  // The burn is small, so this is its slope at the new periapsis, with the next term of its series.
+  // This is e^x, for an x from 0 to 1.07.
   speed_cubed = ellipse.log_speed_cubed.polynomial([
     0.99999934, 1.0000884, 0.49894302, 0.17098003, 0.034004102, 0.014268795,
   ])
+
+  // The burn is small, so this is its slope at the new periapsis, with the next term of its series.
   rate = course.burn_rate * @closeness * ellipse.radius * speed_cubed
   burn = rate * lift.abs() * rise.mul_add(speed_cubed.polynomial([0.82, -0.205]), Row(1.0))
   burned = @burned + burn

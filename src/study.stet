@@ -29,7 +29,9 @@ pub fn run(
 ) -> List<Trial> {
   require campaigns >= 0
 
-  courses = bands.map(band => Course.of(mission, band))
+  // Without corrections every band flies the same campaigns, so their estimates would only tie.
+  must_tie = bands.size > 1 and mission.plan.max_correction_km == 0.0
+  courses = bands.map(band => if must_tie { none } else { Course.of(mission, band) })
   covered = List.filled_by(bands.size, at => at).filter(at => courses[at] is not none)
   surveyed =
     survey.run(mission, covered.map(at => bands[at]), courses.filter_map(it => it), seed, campaigns)
@@ -91,9 +93,11 @@ fn settle(estimate: Estimate, mission: Mission, band: Band, course: Course, seed
   var sample = first_sample
   while sample <= estimate.tally.flown() / 3 {
     quick = survey.run(mission, [band], [course], seed, sample)[0].tally
-    full = trial.run(mission, band, seed, sample).tally
-    better = corrected(estimate, quick, full)
-    if full.finished >= min_finished and is_settled(better) { return better.tally }
+    if quick.finished >= min_finished {
+      better = corrected(estimate, quick, trial.run(mission, band, seed, sample).tally)
+      if is_settled(better) { return better.tally }
+    }
+
     sample *= 3
   }
 

@@ -28,7 +28,8 @@ test "so is the report on a generated mission" (seed: Int) {
 }
 
 test "bands that are too close to tell apart are flown in full, so the first wins a tie" {
-  mission = samples.short_mission([(`"max_weeks"`, `"max_correction_km": 0, "max_weeks"`)])
+  limited = each(`"max_correction_km": 0, "max_weeks"`, `"max_correction_km": 1e-6, "max_weeks"`)
+  mission = samples.short_mission([(`"max_weeks"`, limited)])
   all = [band, Band { low: 0.05, high: 0.1 }, band]
   expect run(mission, all, 1, 20, 100) == all.map(it => trial.run(mission, it, 1, 20))
 }

@@ -1,0 +1,8 @@
+#!/bin/sh
+# A full study of the example, of 1.4 million campaigns. study.txt was printed by flying every one of
+# them in full, before the program had estimates.
+set -eu
+
+here=$(dirname "$0")
+"$PROGRAM" "$here/../examples/orbiter.json" -n 100000 > out
+diff "$here/study.txt" out
