@@ -21,6 +21,9 @@
 5. A single pass agrees with a plain integrator, within tolerance.
 6. The same mission and seed give the same answer, and every band meets the same atmospheres. A
    campaign doesn't depend on its lane, its neighbors or the number of cores.
+7. The report is the one that flying every campaign in full would give. So a change to the rules in
+   src/campaign.stet needs the same change in src/quick_campaign.stet, and one to the arithmetic in
+   src/pass.stet needs the bounds in src/quick_pass.stet to be checked again.
 
 ## Other rules
 - A band's weeks and fuel cover only its campaigns that finished, and the fuel includes the last
