@@ -1,5 +1,5 @@
 import ./bands { Band }
-import ./samples
+import /test/support/samples
 
 const band = Band { low: 0.1, high: 0.4 }.aim()  // Its middle is 0.2.
 

@@ -1,5 +1,5 @@
-import ./plain
-import ./samples
+import /test/support/plain
+import /test/support/samples
 
 fn plain_pass(periapsis: F64, apoapsis: F64) -> plain.Flown? {
   density = 2e-8 * ((110.0 - periapsis) / 7.0).exp()

@@ -1,7 +1,7 @@
 import ./air { Air }
 import ./mission { Craft, Plan }
-import ./plain
-import ./samples { short_mission, tight_mission }
+import /test/support/plain_campaign
+import /test/support/samples { short_mission, tight_mission }
 
 const band = Band { low: 0.12, high: 0.3 }
 
@@ -49,49 +49,11 @@ test "a craft that digs for air and finds none hits the ground" {
   expect fly(vacuum, band, 1, 0, 2).all(it => it.ending == :crashed)
 }
 
-// A campaign as README.md describes it, in F64, on the plain integrator. It shares only the
-// weather.
-fn plain_campaign(given: Mission, seed: Int, number: Int) -> (Ending, F64, F64) {
-  (craft, air, plan) = (given.craft, given.air, given.plan)
-  (scale_height, top) = (F64(air.scale_height_km), F64(air.top_km))
-  var weather = Weather.new(air, seed, number)
-  var periapsis = F64(plan.start_periapsis_km), apoapsis = F64(plan.start_apoapsis_km)
-  var mass = F64(craft.mass_kg), seconds = 0.0
-  loop {
-    drag = F64(craft.drag_coefficient) * F64(craft.area_m2) / (2.0 * mass)
-    median = F64(air.density_kg_m3) * ((F64(air.at_altitude_km) - periapsis) / scale_height).exp()
-    density = median * F64(weather.log_factor()).exp()
-    lap = plain.Lap { periapsis, apoapsis, drag, density, scale_height, top }
-    flown = plain.fly(lap) else return (:crashed, 0.0, 0.0)
-    if flown.heating > F64(craft.heating_limit_w_cm2) { return (:overheated, 0.0, 0.0) }
-    seconds += flown.seconds
-    if seconds > F64(plan.max_weeks) * 7.0 * 86400.0 { return (:out_of_time, 0.0, 0.0) }
-
-    (periapsis, apoapsis) = (flown.periapsis, flown.apoapsis)
-    has_arrived = apoapsis <= F64(plan.target_apoapsis_km)
-    if has_arrived {
-      periapsis = top
-    } else if flown.heating < F64(band.low) or flown.heating > F64(band.high) {
-      whole_way = scale_height * (flown.heating / F64(band.low * band.high).sqrt()).ln()
-      limit = F64(plan.max_correction_km)
-      periapsis += (whole_way / 2.0).clamp(-limit, limit)
-    }
-
-    burn =
-      plain.apoapsis_speed(periapsis, apoapsis) - plain.apoapsis_speed(flown.periapsis, apoapsis)
-    mass /= (burn.abs() / (9.80665 * F64(craft.specific_impulse_s))).exp()
-    fuel_used = F64(craft.mass_kg) - mass
-    if fuel_used > F64(craft.fuel_kg) { return (:out_of_fuel, 0.0, 0.0) }
-    if has_arrived { return (:finished, seconds, fuel_used) }
-    weather = weather.next(air)
-  }
-}
-
 test "whole campaigns agree with a plain model" {
   set_time_limit(120s)
   (given, count) = each((tight_mission(), 24), (samples.orbiter(), 1))
   for outcome in fly(given, band, 7, 0, count) {
-    (ending, seconds, fuel_used) = plain_campaign(given, 7, outcome.number)
+    (ending, seconds, fuel_used) = plain_campaign.fly(given, band, 7, outcome.number)
     expect outcome.ending == ending
     if ending == :finished {
       expect F64(outcome.seconds).is_near(seconds, 1e-4 * seconds)

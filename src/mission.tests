@@ -1,4 +1,4 @@
-import ./samples
+import /test/support/samples
 
 fn complaint(from: Str, to: Str) -> Text {
   _ = read(samples.edited_json([(from, to)])) catch e { return "{e}" }

@@ -1,7 +1,7 @@
 import random
 import ./one_lane
-import ./plain { Lap }
-import ./samples
+import /test/support/plain { Lap }
+import /test/support/samples
 
 fn Lap.approach(self) -> Approach {
   orbit = Orbit { periapsis: F32(@periapsis), apoapsis: F32(@apoapsis) }

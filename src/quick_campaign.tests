@@ -3,7 +3,7 @@ import ./air { Air, Weather }
 import ./campaign { ending_of }
 import ./fleet
 import ./row { lanes }
-import ./samples
+import /test/support/samples
 
 // Estimates a campaign in each lane, numbered from 0.
 fn estimate(air: Air, course: Course, seed: Int) -> List<Verdict> {

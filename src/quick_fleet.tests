@@ -1,5 +1,5 @@
 import ./bands { Band }
-import ./samples
+import /test/support/samples
 
 // Returns each course's verdicts, by campaign.
 fn verdicts_of(courses: [Course], first: Size, end: Size) -> List<List<Verdict>> {

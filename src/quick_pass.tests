@@ -3,7 +3,7 @@ import random
 import ./orbit { Orbit, mars_gravity, mars_radius }
 import ./pass { Approach, Approaches, Departure, Layer }
 import ./row { lanes }
-import ./samples { between }
+import /test/support/samples { between }
 
 // Rounding scatters the full integrator's densities by 1.7e-6, and by 1e-5 once in a million.
 const noise = 1.25e-5

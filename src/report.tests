@@ -1,4 +1,4 @@
-import ./samples
+import /test/support/samples
 
 fn report_on(tally: Tally, allowed: Percent) -> Text {
   trials = [Trial { band: Band { low: 0.1, high: 0.3 }, tally }]

@@ -1,5 +1,5 @@
 import random
-import ./samples
+import /test/support/samples
 
 fn report_on(mission: Mission, trials: [Trial], allowed: Percent) -> Text {
   report.text(mission, trials, choice.recommend(trials, allowed), allowed)

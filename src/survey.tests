@@ -1,5 +1,5 @@
 import random
-import ./samples
+import /test/support/samples
 
 fn expect_agreement(mission: Mission, all: [Band], seed: Int, campaigns: Int) {
   covered = all.filter(band => Course.of(mission, band) is not none)

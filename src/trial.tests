@@ -1,4 +1,4 @@
-import ./samples
+import /test/support/samples
 
 test "a trial adds up every campaign, across its batches" {
   set_time_limit(120s)

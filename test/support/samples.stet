@@ -1,10 +1,10 @@
 // Missions for the tests to fly.
 import random { Rng }
-import ./air { Air }
-import ./bands { Band }
-import ./mission { Craft, Mission, Plan }
+import /src/air { Air }
+import /src/bands { Band }
+import /src/mission { Craft, Mission, Plan }
 
-pub const orbiter_json: [u8] = embed "../examples/orbiter.json"
+pub const orbiter_json: [u8] = embed "../../examples/orbiter.json"
 
 // Returns the example's JSON, with each of these texts replaced by the one beside it.
 pub fn edited_json(edits: [(Str, Str)]) -> List<u8> {
