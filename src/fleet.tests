@@ -51,7 +51,7 @@ test "a craft that digs for air and finds none hits the ground" {
 
 test "whole campaigns agree with a plain model" {
   set_time_limit(120s)
-  (given, count) = each((tight_mission(), 24), (samples.orbiter(), 1))
+  (given, count) = each((tight_mission(), 24), (samples.orbiter(), 1), (samples.low_top(), 12))
   for outcome in fly(given, band, 7, 0, count) {
     (ending, seconds, fuel_used) = plain_campaign.fly(given, band, 7, outcome.number)
     expect outcome.ending == ending

@@ -1,5 +1,6 @@
 // A plain integrator, which shares nothing with the program: Newton's law in x and y, in meters and
 // seconds, by classical Runge-Kutta in F64. It flies from one apoapsis to the next, coast and all.
+import math { tau }
 
 const radius = 3389.5e3
 const gravity = 42828.37e9
@@ -58,6 +59,7 @@ fn Lap.step_time(self, state: State) -> F64 {
 // Returns none if the craft turns back down before it has left the air, or its orbit meets the
 // ground.
 pub fn fly(lap: Lap) -> Flown? {
+  if lap.periapsis == lap.top { return graze(lap) }
   speed = apoapsis_speed(lap.periapsis, lap.apoapsis)
   var state = State { x: radius + lap.apoapsis * 1000.0, y: 0.0, vx: 0.0, vy: speed }
   var seconds = 0.0, heating = 0.0
@@ -81,6 +83,19 @@ pub fn fly(lap: Lap) -> Flown? {
 
     state = next
     seconds += time
+  }
+}
+
+// A craft that only touches the top of the air isn't slowed, but is heated for an instant that
+// steps would miss.
+fn graze(lap: Lap) -> Flown {
+  (low, high) = (radius + lap.periapsis * 1000.0, radius + lap.apoapsis * 1000.0)
+  speed = apoapsis_speed(lap.periapsis, lap.apoapsis) * high / low
+  Flown {
+    periapsis: lap.periapsis,
+    apoapsis: lap.apoapsis,
+    heating: 0.5 * lap.density * speed.powi(3) / 1e4,
+    seconds: tau * ((0.5 * (low + high)).powi(3) / gravity).sqrt(),
   }
 }
 

@@ -30,7 +30,7 @@ pub fn fly(given: Mission, band: Band, seed: Int, number: Int) -> (Ending, F64, 
     } else if flown.heating < F64(band.low) or flown.heating > F64(band.high) {
       whole_way = scale_height * (flown.heating / F64(band.low * band.high).sqrt()).ln()
       limit = F64(plan.max_correction_km)
-      periapsis += (whole_way / 2.0).clamp(-limit, limit)
+      periapsis = min(periapsis + (whole_way / 2.0).clamp(-limit, limit), top)
     }
 
     burn =

@@ -32,6 +32,16 @@ pub fn tight_mission() -> Mission {
   short_mission([("0.6", "0.35"), (`"fuel_kg": 25`, `"fuel_kg": 11.8`), ("36", "0.15")])
 }
 
+// The air stops where it's still hot, so corrections often reach its top.
+pub fn low_top() -> Mission {
+  short_mission([
+    (`"scale_height_km"`, `"top_km": 99, "scale_height_km"`),
+    (`"start_periapsis_km": 110`, `"start_periapsis_km": 97`),
+    ("0.6", "2"),
+    ("36", "0.5"),
+  ])
+}
+
 // Draws a number from a range, evenly in the logarithm.
 pub fn between(edit rng: Rng, low: F64, high: F64) -> F32 {
   F32(low * (high / low).pow(rng.float()))
