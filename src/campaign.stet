@@ -61,6 +61,17 @@ pub inline fn Campaign.approach(self, mission: Mission) -> Approach {
 pub inline fn Campaign.after_lap(self, flown: Departure, mission: Mission, aim: Aim) -> Campaign {
   claim if @ending() is not none { identical(result, self) }
 
+  // The ending is the first of README.md's five that applies, and if none does, it flies on.
+  claim if @ending() is none {
+    result.ending() == first_ending(self, flown, mission, next_periapsis(flown, mission, aim))
+  }
+
+  // A pass that brings the craft down is a crash, whatever else went wrong, and no other pass is.
+  claim if @ending() is none {
+    (result.ending() is some(:crashed))
+      == not (flown.orbit.periapsis > 0.0 and flown.orbit.apoapsis >= mission.air.top_km)
+  }
+
   // A pass that's over the heating limit is always the last, and is never called a success.
   claim if @ending() is none and not (flown.heating <= mission.craft.heating_limit_w_cm2) {
     result.ending() is some(:overheated | :crashed)
@@ -73,17 +84,15 @@ pub inline fn Campaign.after_lap(self, flown: Departure, mission: Mission, aim: 
       and result.seconds <= mission.plan.max_weeks * 604_800.0
   }
 
+  // No burn lifts the periapsis above the top of the air.
+  claim if @orbit.periapsis <= mission.air.top_km { result.orbit.periapsis <= mission.air.top_km }
+
   // No craft burns fuel that it doesn't have.
   claim if @fuel_used <= mission.craft.fuel_kg { result.fuel_used <= mission.craft.fuel_kg }
 
   seconds = @seconds + flown.seconds
   has_arrived = flown.orbit.apoapsis <= mission.plan.target_apoapsis_km
-  periapsis = if has_arrived {
-    mission.air.top_km
-  } else {
-    corrected_periapsis(flown, mission, aim)
-  }
-
+  periapsis = next_periapsis(flown, mission, aim)
   fuel_used = @fuel_used + @fuel_for(flown.orbit.burn_to(periapsis), mission)
 
   orbit = Orbit { periapsis, apoapsis: flown.orbit.apoapsis }
@@ -112,13 +121,34 @@ pub inline fn Campaign.after_lap(self, flown: Departure, mission: Mission, aim: 
   if @status == flying { next } else { self }
 }
 
-// Returns the periapsis for the next pass: higher after one that was too hot for the band, lower
-// after one that was too cool, and otherwise where it is.
-inline fn corrected_periapsis(flown: Departure, mission: Mission, aim: Aim) -> F32 {
+// The endings in their order of rank, for a lap whose burn would move the periapsis as given. Each
+// test is worded so that a NaN fails it.
+spec fn first_ending(
+  before: Campaign,
+  flown: Departure,
+  mission: Mission,
+  periapsis: F32,
+) -> Ending? {
+  Mission { craft, air, plan } = mission
+  fuel = before.fuel_for(flown.orbit.burn_to(periapsis), mission)
+  if not (flown.orbit.periapsis > 0.0 and flown.orbit.apoapsis >= air.top_km) { return :crashed }
+  if not (flown.heating <= craft.heating_limit_w_cm2) { return :overheated }
+  if not (before.seconds + flown.seconds <= plan.max_weeks * 604_800.0) { return :out_of_time }
+  if not (before.fuel_used + fuel <= craft.fuel_kg) { return :out_of_fuel }
+  if flown.orbit.apoapsis <= plan.target_apoapsis_km { return :finished }
+  none
+}
+
+// Returns where the burn after a pass puts the periapsis. It's the top of the air if the craft has
+// arrived. Otherwise it's higher after a pass that was too hot for the band, lower after one that
+// was too cool, and else where it is.
+inline fn next_periapsis(flown: Departure, mission: Mission, aim: Aim) -> F32 {
   limit = mission.plan.max_correction_km
   wanted = correction_gain * mission.air.scale_height_km * (flown.heating / aim.middle).ln()
   lift = if aim.has(flown.heating) { 0.0 } else { min(max(wanted, -limit), limit) }
-  min(flown.orbit.periapsis + lift, mission.air.top_km)
+  corrected = min(flown.orbit.periapsis + lift, mission.air.top_km)
+  has_arrived = flown.orbit.apoapsis <= mission.plan.target_apoapsis_km
+  if has_arrived { mission.air.top_km } else { corrected }
 }
 
 // The rocket equation. The burn is in km/s, and the fuel in kg.
