@@ -8,6 +8,8 @@ pub type FourPlaces = Decimal(4)
 pub type Percent = FourPlaces where 0 <= it <= 100, "must be a percentage from 0 to 100"
 
 pub fn is_acceptable(tally: Tally, allowed: Percent) -> Bool {
+  claim result == will_do(tally, allowed)
+
   tally.finished > 0
     and i128(tally.failed()) * 1_000_000 <= i128(tally.flown()) * i128(allowed.units)
 }
@@ -30,8 +32,22 @@ pub fn recommend(trials: [Trial], allowed: Percent) -> Size? {
     every it in trials { it.tally.finished == 0 or not is_within(it.tally, allowed) }
   }
 
+  // No band that will do is quicker, or as quick on less fuel, or the same in both and earlier.
+  claim if result is some(best) {
+    every at in 0..trials.size {
+      if will_do(trials[at].tally, allowed) { not outranks(trials, at, best) }
+    }
+  }
+
   var best: Size? = none
   for at, candidate in trials {
+    invariant if best is some(leader) { leader < at }
+    invariant every earlier in 0..at {
+      if will_do(trials[earlier].tally, allowed) {
+        best is some(leader) and not outranks(trials, earlier, leader)
+      }
+    }
+
     if not is_acceptable(candidate.tally, allowed) { continue }
     if best is some(leader) and not is_better(candidate.tally, trials[leader].tally) { continue }
     best = at
@@ -41,9 +57,23 @@ pub fn recommend(trials: [Trial], allowed: Percent) -> Size? {
 }
 
 // Says that enough campaigns finished, without counting the failures as the code does.
-spec fn is_within(tally: Tally, allowed: Percent) -> Bool {
+pub spec fn is_within(tally: Tally, allowed: Percent) -> Bool {
   all = tally.finished + tally.overheated + tally.out_of_fuel + tally.crashed + tally.out_of_time
   tally.finished * 1_000_000 >= all * (1_000_000 - allowed.units)
+}
+
+pub spec fn will_do(tally: Tally, allowed: Percent) -> Bool {
+  tally.finished > 0 and is_within(tally, allowed)
+}
+
+// Says that the trial at position `a` should be chosen over the one at `b`.
+spec fn outranks(trials: [Trial], a: Int, b: Int) -> Bool {
+  require 0 <= a < trials.size, 0 <= b < trials.size
+
+  (x, y) = (trials[a].tally, trials[b].tally)
+  (x_weeks, y_weeks) = (x.total_weeks / F64(x.finished), y.total_weeks / F64(y.finished))
+  (x_fuel, y_fuel) = (x.total_fuel / F64(x.finished), y.total_fuel / F64(y.finished))
+  x_weeks < y_weeks or (x_weeks == y_weeks and (x_fuel < y_fuel or (x_fuel == y_fuel and a < b)))
 }
 
 fn is_better(a: Tally, b: Tally) -> Bool {

@@ -9,31 +9,53 @@ import ./trial { Tally, Trial }
 
 // `best` is the position of the trial to recommend.
 pub fn text(mission: Mission, trials: [Trial], best: Size?, allowed: Percent) -> Text {
+  // The advice and the altitudes are for that trial's band, and there are none without one.
+  claim before recommendation(advised, _, _) { best is some(at) and identical(advised, trials[at]) }
+  claim before corridor(_, band) { best is some(at) and identical(band, trials[at].band) }
+  claim before comparison(shown, marked, _) { identical(shown, trials) and marked == best }
+
   limit = "{allowed.text().without_trailing_zeros()}%"
-  table = comparison(trials, best, allowed)
+  rows = comparison(trials, best, allowed)
+  table = unicode.format_table(headings + rows, [Align.left][..] + List.filled(9, Align.right))
   chosen = trials[best else return "{table}\n{refusal(trials, limit)}"]
   "{table}\n{recommendation(chosen, allowed, limit)}\n{corridor(mission, chosen.band)}"
 }
 
-fn comparison(trials: [Trial], best: Size?, allowed: Percent) -> Text {
-  var rows: List<List<Text>> = [
-    ["band", "weeks", "weeks", "fuel kg", "fuel kg", "", "over-", "out of", "", "out of"],
-    ["W/cm²", "mean", "worst", "mean", "worst", "finished", "heated", "fuel", "crashed", "time"],
-  ]
+const headings: List<List<Text>> = [
+  ["band", "weeks", "weeks", "fuel kg", "fuel kg", "", "over-", "out of", "", "out of"],
+  ["W/cm²", "mean", "worst", "mean", "worst", "finished", "heated", "fuel", "crashed", "time"],
+]
 
-  for at, Trial { band, tally } in trials {
-    var row: List<Text> = ["{band}"]
-    for number in [tally.mean_weeks(), tally.most_weeks, tally.mean_fuel(), tally.most_fuel] {
-      row.push(if tally.finished == 0 { "-" } else { amount(number) })
-    }
-
-    for ending in Ending.all { row.push(share(tally.count(ending), tally.flown())) }
-    if best == at { row.push("recommended") }
-    if not choice.is_acceptable(tally, allowed) { row.push("too risky") }
-    rows.push(row)
+// Returns a row of cells for each trial. The marks come after the ten that have headings.
+fn comparison(trials: [Trial], best: Size?, allowed: Percent) -> List<List<Text>> {
+  // Each row names its band. Only the chosen one is marked as recommended, and just those that
+  // won't do are marked as too risky.
+  claim result.size == trials.size
+  claim every at, row in result {
+    row.size >= 10
+      and row[0] == "{trials[at].band}"
+      and row[10..].has("recommended") == (best == at)
+      and row[10..].has("too risky") == not choice.will_do(trials[at].tally, allowed)
   }
 
-  unicode.format_table(rows, [Align.left][..] + List.filled(9, Align.right))
+  List.filled_by(trials.size, at => row_of(trials[at], best == at, allowed))
+}
+
+fn row_of(trial: Trial, is_best: Bool, allowed: Percent) -> List<Text> {
+  claim result.size >= 10 and result[0] == "{trial.band}"
+  claim result[10..].has("recommended") == is_best
+  claim result[10..].has("too risky") == not choice.will_do(trial.tally, allowed)
+
+  Trial { band, tally } = trial
+  var row: List<Text> = ["{band}"]
+  for number in [tally.mean_weeks(), tally.most_weeks, tally.mean_fuel(), tally.most_fuel] {
+    row.push(if tally.finished == 0 { "-" } else { amount(number) })
+  }
+
+  for ending in Ending.all { row.push(share(tally.count(ending), tally.flown())) }
+  if is_best { row.push("recommended") }
+  if not choice.is_acceptable(tally, allowed) { row.push("too risky") }
+  row
 }
 
 // A small craft burns grams, so a number under 1 gets more places.
