@@ -7,10 +7,18 @@ import ./orbit { Orbit }
 import ./pass { Approaches }
 import ./row { Lane, Row, lanes, zeros }
 
-pub data Entry { band: Band, number: Int }
+pub data Entry { band: Band, number: Size }
 
 // How a campaign ended. For one that failed, the time and the fuel leave out its last lap.
 pub data Outcome { number: Int, ending: Ending, seconds: F32, fuel_used: F32 }
+
+pub spec fn Outcome.keeps_limits(self, mission: Mission) -> Bool {
+  @fuel_used <= mission.craft.fuel_kg
+    and (@ending != :finished or @seconds <= mission.plan.max_weeks * 604_800.0)
+}
+
+// No entry has this number, so a proof can tell it from a real outcome.
+const unflown = Outcome { number: -1, ending: :crashed, seconds: 0.0, fuel_used: 0.0 }
 
 // A Campaign and its Aim in each lane, with a row for each of their fields.
 type Fleet {
@@ -59,7 +67,17 @@ fn Fleet.set_aim(edit self, lane: Lane, aim: Aim) {
   (@low.at[lane], @middle.at[lane], @high.at[lane]) = (aim.low, aim.middle, aim.high)
 }
 
+spec fn Fleet.keeps_limits(self, mission: Mission) -> Bool {
+  every lane in 0..lanes {
+    @fuel_used.at[lane] <= mission.craft.fuel_kg
+      and (ending_of(@status[lane]) != :finished
+        or @seconds.at[lane] <= mission.plan.max_weeks * 604_800.0)
+  }
+}
+
 simd fn Fleet.fly_lap(edit self, mission: Mission) {
+  claim if (old self).keeps_limits(mission) { @keeps_limits(mission) }
+
   // A campaign that has ended doesn't change while the lanes beside it fly on.
   claim every lane in 0..lanes {
     if (old self).get(lane).ending() is not none { identical(@get(lane), (old self).get(lane)) }
@@ -72,34 +90,44 @@ simd fn Fleet.fly_lap(edit self, mission: Mission) {
   }
 }
 
-// Flies `count` entries, and passes each one's position and outcome to `note` as it ends. A lane
-// takes up the next entry as soon as it's free, so that a long campaign doesn't hold up the rest.
-pub fn fly_each(
-  mission: Mission,
-  seed: Int,
-  count: Size,
-  entry_at: fn(Size) -> Entry,
-  note: fn(Size, Outcome),
-) {
-  if count == 0 { return }
+// Returns each entry's outcome, at the entry's position. A lane takes up the next entry as soon as
+// it's free, so that a long campaign doesn't hold up the rest.
+pub fn fly_each(mission: Mission, seed: Int, entries: [Entry]) -> List<Outcome> {
+  // No entry is skipped.
+  claim result.size == entries.size
+  claim every at, outcome in result { outcome.number == entries[at].number }
+
+  // None used more fuel than it had, and any that finished was in time.
+  claim every outcome in result { outcome.keeps_limits(mission) }
+
+  var outcomes = List.filled(entries.size, unflown)
+  if entries.is_empty() { return outcomes }
 
   // Every lane does the arithmetic, so one that never gets a campaign still needs a real orbit.
   var fleet = Fleet {}
   idle = Campaign { ..Campaign.new(mission, seed, 0), status: Ending.out_of_time.status() }
   for lane in 0..lanes { fleet.set(lane, idle) }
 
-  var positions: [Size?; lanes] = [none; lanes], started: Size = 0, ended = 0
+  var positions: [Size?; lanes] = [none; lanes], started: Size = 0
   loop {
+    invariant outcomes.size == entries.size and started <= entries.size
+    invariant is_accounted_for(entries[..started], outcomes, positions)
+    invariant fleet.keeps_limits(mission) and every it in outcomes { it.keeps_limits(mission) }
+
     for lane in 0..lanes {
+      invariant outcomes.size == entries.size and started <= entries.size
+      invariant is_accounted_for(entries[..started], outcomes, positions)
+      invariant fleet.keeps_limits(mission) and every it in outcomes { it.keeps_limits(mission) }
+
       ending = ending_of(fleet.status[lane]) else continue
-      if positions[lane].take() is some(at) {
+      if positions[lane] is some(at) {
         Campaign { seconds, fuel_used, .. } = fleet.get(lane)
-        note(at, Outcome { number: entry_at(at).number, ending, seconds, fuel_used })
-        ended += 1
+        outcomes[at] = Outcome { number: entries[at].number, ending, seconds, fuel_used }
+        positions[lane] = none
       }
 
-      if started < count {
-        entry = entry_at(started)
+      if started < entries.size {
+        entry = entries[started]
         fleet.set(lane, Campaign.new(mission, seed, entry.number))
         fleet.set_aim(lane, entry.band.aim())
         positions[lane] = started
@@ -107,20 +135,22 @@ pub fn fly_each(
       }
     }
 
-    if ended == count { return }
+    if started == entries.size and positions.all(it => it is none) { return outcomes }
     fleet.fly_lap(mission)
   }
 }
 
-// Flies a band's `count` campaigns that are numbered from `first`, and returns them as they end.
-pub fn fly(mission: Mission, band: Band, seed: Int, first: Int, count: Size) -> List<Outcome> {
-  var outcomes = List<Outcome>()
-  fly_each(
-    mission,
-    seed,
-    count,
-    at => Entry { band, number: first + at },
-    (_, outcome) => outcomes.push(outcome),
-  )
-  outcomes
+// Says that each of the entries that have started has its outcome, or is in a lane.
+spec fn is_accounted_for(started: [Entry], outcomes: [Outcome], positions: [Size?]) -> Bool {
+  started.size <= outcomes.size and every at, entry in started {
+    outcomes[at].number == entry.number or any position in positions { position == at }
+  }
+}
+
+// Flies a band's `count` campaigns that are numbered from `first`.
+pub fn fly(mission: Mission, band: Band, seed: Int, first: Size, count: Size) -> List<Outcome> {
+  claim result.size == count
+  claim every at, outcome in result { outcome.number == first + at }
+
+  fly_each(mission, seed, List.filled_by(count, at => Entry { band, number: first + at }))
 }

@@ -8,7 +8,7 @@ const band = Band { low: 0.12, high: 0.3 }
 test "each campaign is flown once, however many there are" {
   count: Size = each(0, 1, lanes - 1, lanes, lanes + 1, 3 * lanes + 5)
   numbers = fly(tight_mission(), band, 1, 100, count).map(it => it.number)
-  expect numbers.sorted() == List.filled_by(count, i => 100 + i)
+  expect numbers == List.filled_by(count, i => 100 + i)
 }
 
 test "a campaign ends exactly the same alone as in a crowd" {
@@ -28,15 +28,9 @@ test "campaigns of different bands can share a fleet" {
     number,
   })
 
-  fly_each(
-    short_mission([]),
-    7,
-    entries.size,
-    at => entries[at],
-    (at, outcome) => {
-      expect fly(short_mission([]), entries[at].band, 7, at, 1) == [outcome]
-    },
-  )
+  for at, outcome in fly_each(short_mission([]), 7, entries) {
+    expect fly(short_mission([]), entries[at].band, 7, at, 1) == [outcome]
+  }
 }
 
 test "a craft that's too light for its band crashes" {

@@ -97,19 +97,14 @@ fn fly_batch(
     }
   }
 
-  fleet.fly_each(
-    mission,
-    seed,
-    rechecks.size,
-    at => Entry { band: bands[rechecks[at].sheet], number: rechecks[at].number },
-    (at, outcome) => {
-      edit sheet = sheets[rechecks[at].sheet]
-      if not rechecks[at].is_counted { sheet.estimate.tally.add(outcome) }
-      if outcome.ending == :finished {
-        sheet.worst.raise_to(Cost { seconds: outcome.seconds, fuel: outcome.fuel_used })
-      }
-    },
-  )
+  entries = rechecks.map(it => Entry { band: bands[it.sheet], number: it.number })
+  for at, outcome in fleet.fly_each(mission, seed, entries) {
+    edit sheet = sheets[rechecks[at].sheet]
+    if not rechecks[at].is_counted { sheet.estimate.tally.add(outcome) }
+    if outcome.ending == :finished {
+      sheet.worst.raise_to(Cost { seconds: outcome.seconds, fuel: outcome.fuel_used })
+    }
+  }
 
   sheets.map(sheet => {
     var estimate = sheet.estimate
