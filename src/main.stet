@@ -7,7 +7,7 @@ import ./mission
 import ./report
 import ./study
 
-type Campaigns = Int where it >= 1
+type Campaigns = Size where it >= 1
 
 // Flies a Mars orbiter through uncertain air, and recommends a heating band for its braking passes.
 data Options {

@@ -62,8 +62,13 @@ test "it exits with 2 for bad input" with scenarios {
   with_tool(() => {
     expect run_command("x") == refused(`"x": no such file or folder`)
     expect run_command("-", input: "\{}") == refused(`"craft": is needed`)
-    (option, value) =
-      each(("--campaigns", "0"), ("--band", "0.3:0.1"), ("--allow", "101"), ("--allow", "-1"))
+    (option, value) = each(
+      ("--campaigns", "0"),
+      ("--campaigns", "9223372036854775807"),
+      ("--band", "0.3:0.1"),
+      ("--allow", "101"),
+      ("--allow", "-1"),
+    )
     result = run_command("short.json {option} {value}")
     expect result.exit_code == 2 and result.stdout == "" and result.stderr.contains(option)
   })

@@ -4,11 +4,10 @@ import ./bands { Band }
 import ./campaign { Ending, seconds_per_week }
 import ./fleet { Outcome }
 import ./mission { Mission }
+import ./parts
 
 // Lanes go idle as a batch ends, so a batch has many campaigns for each.
 const batch_size = 512
-
-// This is fixed, so that the sums are the same on any number of cores.
 const max_parts = 256
 
 pub data Tally {
@@ -80,22 +79,76 @@ pub fn Tally.join(edit self, other: Tally) {
   @most_fuel = max(@most_fuel, other.most_fuel)
 }
 
+// A tally, and for proofs, the numbers of the campaigns that are in it.
+pub type Ledger {
+  pub readonly tally: Tally = Tally {},
+  pub readonly numbers: ProofOnly<List<Int>> = proof_only([]),
+}
+  claim @tally.flown() == @numbers.size
+
+pub fn Ledger.new() -> Ledger { Ledger {} }
+
+// Says that each campaign from `first` up to `end` has been counted once, and no other has.
+pub spec fn Ledger.covers(self, first: Int, end: Int) -> Bool {
+  @tally.flown() == end - first
+    and every number: Int { @numbers.count_of(number) == Int(first <= number < end) }
+}
+
+pub fn Ledger.add(edit self, outcome: Outcome) {
+  @tally.add(outcome)
+  @numbers = proof_only(@numbers + [outcome.number])
+}
+
+pub fn Ledger.join(edit self, other: Ledger) {
+  @tally.join(other.tally)
+  @numbers = proof_only(@numbers + other.numbers)
+}
+
 pub data Trial { band: Band, tally: Tally }
 
-pub fn run(mission: Mission, band: Band, seed: Int, campaigns: Int) -> Trial {
-  require campaigns >= 0
+pub fn run(mission: Mission, band: Band, seed: Int, campaigns: Size) -> Trial {
+  claim identical(result.band, band) and result.tally.flown() == campaigns
 
-  tally = parallel.fold(
-    campaigns.ceil_div(batch_size),
-    max_parts,
-    Tally {},
-    (edit sum, batch) => {
-      first = batch * batch_size
-      count = min(batch_size, campaigns - first)
-      for outcome in fleet.fly(mission, band, seed, first, count) { sum.add(outcome) }
-    },
-    (edit sum, take later) => sum.join(later),
+  Trial { band, tally: fly_all(mission, band, seed, campaigns).tally }
+}
+
+fn fly_all(mission: Mission, band: Band, seed: Int, campaigns: Size) -> Ledger {
+  // Every campaign is counted exactly once.
+  claim result.covers(0, campaigns)
+
+  bounds = parts.bounds(campaigns, batch_size, max_parts)
+  ledgers = parallel.filled_by(
+    bounds.size - 1,
+    at => fly_part(mission, band, seed, bounds[at], bounds[at + 1]),
   )
+  var whole = Ledger.new()
+  for at, ledger in ledgers {
+    invariant whole.covers(0, bounds[at])
 
-  Trial { band, tally }
+    whole.join(ledger)
+  }
+
+  whole
+}
+
+fn fly_part(mission: Mission, band: Band, seed: Int, first: Size, end: Size) -> Ledger {
+  require first <= end
+
+  claim result.covers(first, end)
+
+  var ledger = Ledger.new(), next = first
+  while next < end {
+    invariant first <= next <= end and ledger.covers(first, next)
+
+    count = min(batch_size, end - next)
+    for at, outcome in fleet.fly(mission, band, seed, next, count) {
+      invariant ledger.covers(first, next + at)
+
+      ledger.add(outcome)
+    }
+
+    next += count
+  }
+
+  ledger
 }
