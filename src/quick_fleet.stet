@@ -6,7 +6,7 @@ import ./quick_campaign { Course, Progress, Verdict, rounding_by, rounding_on }
 import ./row { Lane, Row, lanes, zeros }
 
 // A Verdict in each lane.
-type Verdicts {
+pub type Verdicts {
   status: [Status; lanes] = [flying; lanes],
   seconds: Row = zeros,
   seconds_error: Row = zeros,
@@ -23,7 +23,7 @@ simd fn Verdicts.judge(edit self, progress: Progress, course: Course, rounding: 
   }
 }
 
-inline fn Verdicts.get(self, lane: Lane) -> Verdict {
+pub inline fn Verdicts.get(self, lane: Lane) -> Verdict {
   Verdict {
     status: @status[lane],
     seconds: @seconds.at[lane],
@@ -33,36 +33,25 @@ inline fn Verdicts.get(self, lane: Lane) -> Verdict {
   }
 }
 
-// Estimates each course's campaigns from `first` up to `end`, and passes `note` the position of the
-// course, the campaign's number and its verdict.
-pub fn fly(
-  air: Air,
-  courses: [Course],
-  seed: Int,
-  first: Size,
-  end: Size,
-  note: fn(Size, Size, Verdict),
-) {
-  var verdicts = Verdicts {}
-  var progress = courses.map(course => course.start()), aloft = List<Size>()
-  for number in first..end by lanes {
-    var skies = Skies(air, seed, number)
-    for at in 0..courses.size { aloft.push(at) }
+// Returns each course's verdicts on the row of campaigns that are numbered from `first`.
+pub fn fly(air: Air, courses: [Course], seed: Int, first: Size) -> List<Verdicts> {
+  claim result.size == courses.size
 
-    var lap = 0
-    while not aloft.is_empty() {
-      lap += 1
-      weather = skies.log_factors()
-      skies.move_on(air)
-      rounding = rounding_on(lap)
-      for place in reverse 0..aloft.size {
-        at = aloft[place]
-        if progress[at].fly_lap(courses[at], weather, rounding) { continue }
-        _ = aloft.swap_remove(place)
-        verdicts.judge(progress[at], courses[at], rounding_by(lap))
-        for lane in 0..min(lanes, end - number) { note(at, number + lane, verdicts.get(lane)) }
-        progress[at] = courses[at].start()
-      }
+  var verdicts = List.filled(courses.size, Verdicts {})
+  var progress = courses.map(course => course.start())
+  var aloft = List.filled_by(courses.size, at => at), skies = Skies(air, seed, first), lap = 0
+  while not aloft.is_empty() {
+    lap += 1
+    weather = skies.log_factors()
+    skies.move_on(air)
+    rounding = rounding_on(lap)
+    for place in reverse 0..aloft.size {
+      at = aloft[place]
+      if progress[at].fly_lap(courses[at], weather, rounding) { continue }
+      _ = aloft.swap_remove(place)
+      verdicts[at].judge(progress[at], courses[at], rounding_by(lap))
     }
   }
+
+  verdicts
 }

@@ -1,12 +1,11 @@
-// Flies several bands through many atmospheres, on all cores. It estimates every campaign, and then
-// flies in full those that were too close to call, or that may be a band's worst.
+// Flies several bands through many atmospheres, a batch at a time on all cores.
 import parallel
 import ./bands { Band }
-import ./campaign { ending_of, seconds_per_week }
-import ./fleet { Entry, Outcome }
+import ./batch { Sums, all_cover }
+import ./campaign { seconds_per_week }
 import ./mission { Mission }
-import ./quick_campaign { Course, Verdict }
-import ./quick_fleet
+import ./parts
+import ./quick_campaign { Course }
 import ./row { lanes }
 import ./trial { Tally }
 
@@ -21,97 +20,74 @@ const max_parts = 128
 // totals are within these errors of that.
 pub data Estimate { tally: Tally = Tally {}, weeks_error: F64 = 0.0, fuel_error: F64 = 0.0 }
 
-fn Estimate.join(edit self, other: Estimate) {
-  @tally.join(other.tally)
-  @weeks_error += other.weeks_error
-  @fuel_error += other.fuel_error
+fn Estimate.of(sums: Sums) -> Estimate {
+  most_weeks = F64(sums.worst.seconds) / F64(seconds_per_week)
+  tally = Tally { ..sums.ledger.tally, most_weeks, most_fuel: sums.worst.fuel }
+  Estimate { tally, weeks_error: sums.weeks_error, fuel_error: sums.fuel_error }
 }
 
-// Seconds and kg.
-data Cost { seconds: F32 = 0.0, fuel: F32 = 0.0 }
-
-fn Cost.exceeds(self, other: Cost) -> Bool { (@seconds > other.seconds) | (@fuel > other.fuel) }
-
-fn Cost.raise_to(edit self, other: Cost) {
-  (@seconds, @fuel) = (max(@seconds, other.seconds), max(@fuel, other.fuel))
-}
-
-// One band's part of a batch.
-type Sheet {
-  estimate: Estimate = Estimate {},
-  close_calls: List<Int> = [],
-
-  // The worst of the finished campaigns cost at least this. The contenders might have cost more,
-  // though no more than is beside their numbers.
-  worst: Cost = Cost {},
-  contenders: List<(Int, Cost)> = [],
-}
-
-fn Sheet.note_verdict(edit self, number: Int, verdict: Verdict) {
-  Verdict { status, seconds, seconds_error, fuel, fuel_error } = verdict
-  ending = ending_of(status) else {
-    @close_calls.push(number)
-    return
-  }
-
-  @estimate.tally.add(Outcome { number, ending, seconds, fuel_used: fuel })
-  if ending != :finished { return }
-  @estimate.weeks_error += seconds_error / seconds_per_week
-  @estimate.fuel_error += fuel_error
-
-  most = Cost { seconds: seconds + seconds_error, fuel: fuel + fuel_error }
-  if most.exceeds(@worst) {
-    @worst.raise_to(Cost { seconds: seconds - seconds_error, fuel: fuel - fuel_error })
-    worst = @worst
-    @contenders.retain(((_, cost)) => cost.exceeds(worst))
-    @contenders.push((number, most))
-  }
-}
-
-// A campaign to fly in full. A contender has been counted already, and a close call hasn't.
-data Recheck { sheet: Size, number: Int, is_counted: Bool }
-
-fn fly_batch(
+fn fly_part(
   mission: Mission,
   bands: [Band],
   courses: [Course],
   seed: Int,
   first: Size,
   end: Size,
-) -> List<Estimate> {
-  var sheets = List.filled(bands.size, Sheet {})
-  quick_fleet.fly(mission.air, courses, seed, first, end, (at, number, verdict) => {
-    sheets[at].note_verdict(number, verdict)
-  })
+  batch_size: Int,
+) -> List<Sums> {
+  require first <= end, bands.size == courses.size, batch_size > 0
 
-  // Cool bands take the most laps, so they go first, and the lanes end at about the same time.
-  var rechecks = List<Recheck>()
-  rechecks.reserve(sheets.sum(it => it.close_calls.size + it.contenders.size))
-  for sheet in List.filled_by(bands.size, at => at).sorted_by(at => bands[at].middle()) {
-    for number in sheets[sheet].close_calls {
-      rechecks.push(Recheck { sheet, number, is_counted: false })
-    }
+  claim all_cover(result, bands.size, first, end)
 
-    for (number, _) in sheets[sheet].contenders {
-      rechecks.push(Recheck { sheet, number, is_counted: true })
-    }
+  var all = List.filled(bands.size, Sums {}), next = first
+  while next < end {
+    invariant first <= next <= end and all_cover(all, bands.size, first, next)
+
+    batch_end = next + min(batch_size, end - next)
+    join(edit all, batch.fly(mission, bands, courses, seed, next, batch_end))
+    next = batch_end
   }
 
-  entries = rechecks.map(it => Entry { band: bands[it.sheet], number: it.number })
-  for at, outcome in fleet.fly_each(mission, seed, entries) {
-    edit sheet = sheets[rechecks[at].sheet]
-    if not rechecks[at].is_counted { sheet.estimate.tally.add(outcome) }
-    if outcome.ending == :finished {
-      sheet.worst.raise_to(Cost { seconds: outcome.seconds, fuel: outcome.fuel_used })
-    }
+  all
+}
+
+fn fly_all(
+  mission: Mission,
+  bands: [Band],
+  courses: [Course],
+  seed: Int,
+  campaigns: Size,
+) -> List<Sums> {
+  require bands.size == courses.size
+
+  // Each band counts every campaign exactly once, whether its estimate was sure, was too close to
+  // call, or was flown again as a possible worst case.
+  claim all_cover(result, bands.size, 0, campaigns)
+
+  batch_size = (campaigns / min_batches).clamp(min_batch, max_batch).round_up(lanes)
+  bounds = parts.bounds(campaigns, batch_size, max_parts)
+  flown = parallel.filled_by(bounds.size - 1, at => {
+    fly_part(mission, bands, courses, seed, bounds[at], bounds[at + 1], batch_size)
+  })
+
+  var all = List.filled(bands.size, Sums {})
+  for at, part in flown {
+    invariant all_cover(all, bands.size, 0, bounds[at])
+
+    join(edit all, part)
   }
 
-  sheets.map(sheet => {
-    var estimate = sheet.estimate
-    estimate.tally.most_weeks = F64(sheet.worst.seconds) / F64(seconds_per_week)
-    estimate.tally.most_fuel = sheet.worst.fuel
-    estimate
-  })
+  all
+}
+
+fn join(edit all: [Sums], later: [Sums]) {
+  require all.size == later.size
+
+  claim every at, sums in all {
+    sums.ledger.numbers == (old all)[at].ledger.numbers + later[at].ledger.numbers
+  }
+
+  for at, sums in later { all[at].join(sums) }
 }
 
 // Returns an estimate for each band, whose course is at the same position.
@@ -120,25 +96,12 @@ pub fn run(
   bands: [Band],
   courses: [Course],
   seed: Int,
-  campaigns: Int,
+  campaigns: Size,
 ) -> List<Estimate> {
-  require campaigns >= 0, bands.size == courses.size
+  require bands.size == courses.size
+
+  claim result.size == bands.size and every it in result { it.tally.flown() == campaigns }
 
   if bands.is_empty() { return [] }
-  batch_size = (campaigns / min_batches).clamp(min_batch, max_batch).round_up(lanes)
-  parallel.fold(
-    campaigns.ceil_div(batch_size),
-    max_parts,
-    List.filled(bands.size, Estimate {}),
-    (edit sums, batch) => {
-      first = batch * batch_size
-      end = first + min(batch_size, campaigns - first)
-      join(edit sums, fly_batch(mission, bands, courses, seed, first, end))
-    },
-    (edit sums, take later) => join(edit sums, later),
-  )
-}
-
-fn join(edit sums: [Estimate], later: [Estimate]) {
-  for at, estimate in later { sums[at].join(estimate) }
+  fly_all(mission, bands, courses, seed, campaigns).map(sums => Estimate.of(sums))
 }
