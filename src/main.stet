@@ -7,7 +7,7 @@ import ./mission
 import ./report
 import ./study
 
-type Campaigns = Size where it >= 1
+type Campaigns = Int where 1 <= it <= 1 << 56, "must be from 1 to 2^56"
 
 // Flies a Mars orbiter through uncertain air, and recommends a heating band for its braking passes.
 data Options {
@@ -34,6 +34,28 @@ fn complain(exit_code: u8, message: Str) -> u8 {
 }
 
 fn main() -> u8 {
+  // The report never recommends a band unless enough of the campaigns that were asked for finished.
+  claim before report.text(_, shown, chosen, _) {
+    any cli.read<Options>(_, _, _, _, _) returned asked {
+      if chosen is some(at) {
+        at < shown.size
+          and shown[at].tally.finished * 1_000_000
+            >= asked.campaigns * (1_000_000 - asked.allow.units)
+      }
+    }
+  }
+
+  // The band that it marks is the one that `recommend` chose from the trials that it shows.
+  claim before report.text(_, shown, chosen, allowed) {
+    last choice.recommend(ranked, limit) returned pick
+      and identical(ranked, shown)
+      and limit == allowed
+      and pick == chosen
+  }
+
+  // Nothing else is written as the answer.
+  claim before io.write_stdout(output) { last report.text returned text and output == text.bytes }
+
   options = cli.read<Options>("skim") catch e { return cli.report(e) }
   given = mission.read(io.reader_or_stdin(options.file.path()).read_all()) catch e {
     return complain(bad_input, "{e}")

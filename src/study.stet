@@ -3,6 +3,7 @@
 // flown in full after all if that could change a digit that's printed, or which band is chosen.
 import parallel
 import ./bands { Band }
+import ./campaign { Ending }
 import ./choice { Percent }
 import ./mission { Mission }
 import ./quick_campaign { Course }
@@ -24,10 +25,15 @@ pub fn run(
   mission: Mission,
   bands: [Band],
   seed: Int,
-  campaigns: Int,
+  campaigns: Size,
   allowed: Percent,
 ) -> List<Trial> {
-  require campaigns >= 0
+  // Each band gets a trial, in order, whose five counts add up to the campaigns that were asked
+  // for.
+  claim result.size == bands.size
+  claim every at, it in result {
+    identical(it.band, bands[at]) and it.tally.flown() == campaigns
+  }
 
   // Without corrections every band flies the same campaigns, so their estimates would only tie.
   must_tie = bands.size > 1 and mission.plan.max_correction_km == 0.0
@@ -86,6 +92,11 @@ fn is_settled(estimate: Estimate) -> Bool {
 
 // Returns a tally whose means print as the true ones do, or none if that takes every campaign.
 fn settle(estimate: Estimate, mission: Mission, band: Band, course: Course, seed: Int) -> Tally? {
+  // A sample only corrects the means, and is never counted.
+  claim if result is some(tally) {
+    every ending: Ending { tally.count(ending) == estimate.tally.count(ending) }
+  }
+
   if is_settled(estimate) { return estimate.tally }
 
   // The bounds suppose that every campaign is off by the most that it can be, and in the same
