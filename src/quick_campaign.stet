@@ -12,7 +12,7 @@ import ./campaign { Ending, Status, correction_gain, flying, seconds_per_week, s
 import ./mission { Mission }
 import ./orbit { Orbit, mars_gravity, mars_radius }
 import ./quick_pass { Ellipse, Weights }
-import ./row { Lane, Mask, Row, rounder, zeros }
+import ./row { Lane, Mask, Row, lanes, rounder, zeros }
 
 // The error in ln of a pass's density, from roundings that change at each pass.
 const noise: F32 = 1.25e-5
@@ -167,6 +167,19 @@ pub data Progress {
   heat_error: Row = zeros,  // It's infinite after a pass that the bounds don't hold for.
 }
 
+pub spec fn Progress.is_same_in(self, lane: Lane, other: Progress) -> Bool {
+  identical(@height.at[lane], other.height.at[lane])
+    and identical(@closeness.at[lane], other.closeness.at[lane])
+    and identical(@clock.at[lane], other.clock.at[lane])
+    and identical(@burned.at[lane], other.burned.at[lane])
+    and identical(@heat.at[lane], other.heat.at[lane])
+    and identical(@drift.at[lane], other.drift.at[lane])
+    and identical(@closeness_error.at[lane], other.closeness_error.at[lane])
+    and identical(@clock_error.at[lane], other.clock_error.at[lane])
+    and identical(@burned_error.at[lane], other.burned_error.at[lane])
+    and identical(@heat_error.at[lane], other.heat_error.at[lane])
+}
+
 pub fn Course.start(self) -> Progress {
   Progress {
     height: Row(@start_height),
@@ -183,10 +196,28 @@ pub inline fn rounding_on(lap: Int) -> F32 { F32.epsilon() * min(1.0, 1.6 / F32(
 // The same, for all of the laps up to this one.
 pub inline fn rounding_by(lap: Int) -> F32 { F32.epsilon() * 3.2 * F32(lap).sqrt() }
 
+// Says that the latest pass was under the heating limit, even with its whole error added.
+pub spec fn Progress.is_cool(self, lane: Lane, course: Course) -> Bool {
+  (heat, error) = (@heat.at[lane], @heat_error.at[lane])
+  heat < course.max_heat and heat + (error + noise) < course.max_heat
+}
+
+// The rule of `goes_on`, for one lane.
+pub spec fn Progress.is_going(self, lane: Lane, course: Course) -> Bool {
+  @is_cool(lane, course)
+    and @heat_error.at[lane] + noise < (@heat.at[lane].abs() - course.half_width).abs()
+    and @closeness.at[lane] + @closeness_error.at[lane] < course.target_closeness
+    and @clock.at[lane] < overrun * course.max_seconds
+    and @burned.at[lane] <= overrun * course.max_burn
+}
+
 // Says which campaigns should fly another lap, and are clear about the burn that comes first.
 pub inline fn Progress.goes_on(self, course: Course) -> Mask {
+  claim every lane in 0..lanes { result.at[lane] == @is_going(lane, course) }
+
   margin = @heat_error + Row(noise)
   margin.is_below((@heat.abs() - Row(course.half_width)).abs())
+    .both(@heat.is_below(Row(course.max_heat)))
     .both((@heat + margin).is_below(Row(course.max_heat)))
     .both((@closeness + @closeness_error).is_below(Row(course.target_closeness)))
     .both(@clock.is_below(Row(overrun * course.max_seconds)))
@@ -196,6 +227,11 @@ pub inline fn Progress.goes_on(self, course: Course) -> Mask {
 // Each campaign that goes on burns if it has to, coasts down, and flies a pass through air whose
 // density is e^`weather` times the median. Returns false if none went on.
 pub simd fn Progress.fly_lap(edit self, course: Course, weather: Row, rounding: F32) -> Bool {
+  // A campaign that has stopped doesn't change while the lanes beside it fly on.
+  claim every lane in 0..lanes {
+    if not (old self).is_going(lane, course) { @is_same_in(lane, old self) }
+  }
+
   simd512.enable()
   flies = @goes_on(course)
 
@@ -223,7 +259,8 @@ pub simd fn Progress.fly_lap(edit self, course: Course, weather: Row, rounding: 
   burn = rate * lift.abs() * rise.mul_add(speed_cubed.polynomial([0.82, -0.205]), Row(1.0))
   burned = @burned + burn
   burned_error = burn.mul_add(far_error, rate.mul_add(lift_error, @burned_error))
-  (@burned, @burned_error) = (burned, burned_error)
+  @burned = flies.choose(burned, @burned)
+  @burned_error = flies.choose(burned_error, @burned_error)
 
   // The span is four times the semi-major axis, and half of the coast comes before the burn.
   span = ellipse.radius.scale_add(2.0, far)
@@ -233,7 +270,7 @@ pub simd fn Progress.fly_lap(edit self, course: Course, weather: Row, rounding: 
   log_density = weather - height
   effect =
     quick_pass.fly(ellipse, weights, course.scale_height, course.drag * exp(log_density + burned))
-  @height = flies.choose(height - effect.sink, height)
+  @height = flies.choose(height - effect.sink, @height)
   @heat = flies.choose(log_density + ellipse.log_speed_cubed + effect.heat, @heat)
   clock = flies.choose(@clock + effect.shortcut.scale_add(-course.radian_seconds, period), @clock)
   any_flew = @clock.is_any_below(clock)
@@ -263,7 +300,7 @@ pub simd fn Progress.fly_lap(edit self, course: Course, weather: Row, rounding: 
   jitter = height.is_below(Row(course.coarse_height))
     .choose(Row(course.fine_jitter), Row(course.coarse_jitter))
   new_drift = shift.abs() + errors.sink + jitter
-  @drift = flies.choose(drift + new_drift, drift)
+  @drift = flies.choose(drift + new_drift, @drift)
 
   is_covered = effect.strain.is_below(Row(quick_pass.max_strain))
     .both(Row(course.min_sink).is_below(effect.sink))
