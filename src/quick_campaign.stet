@@ -8,7 +8,9 @@
 import math { pi, tau }
 import cpu/simd512
 import ./bands { Band }
-import ./campaign { Ending, Status, correction_gain, flying, seconds_per_week, standard_gravity }
+import ./campaign {
+  Ending, Status, correction_gain, ending_of, flying, seconds_per_week, standard_gravity,
+}
 import ./mission { Mission }
 import ./orbit { Orbit, mars_gravity, mars_radius }
 import ./quick_pass { Ellipse, Weights }
@@ -44,7 +46,8 @@ pub type Course {
   max_heat: F32,
   max_lift: F32,
   max_burn: F32,
-  max_seconds: F32,
+  pub readonly max_fuel: F32,  // the same limit, in kg
+  pub readonly max_seconds: F32,
   target_closeness: F32,
   top_height: F32,
   top_closeness: F32,
@@ -68,6 +71,11 @@ pub type Course {
 
 // Returns none if the bounds wouldn't hold.
 pub fn Course.of(mission: Mission, band: Band) -> Course? {
+  claim if result is some(course) {
+    course.max_fuel == mission.craft.fuel_kg
+      and course.max_seconds == mission.plan.max_weeks * 604_800.0
+  }
+
   Mission { craft, air, plan } = mission
   altitude = reference_altitude(mission, band)
   (radius, scale_height) = (mars_radius + altitude, F64(air.scale_height_km))
@@ -115,6 +123,7 @@ pub fn Course.of(mission: Mission, band: Band) -> Course? {
     max_heat: F32((F64(craft.heating_limit_w_cm2) / band.middle()).ln()),
     max_lift: plan.max_correction_km / air.scale_height_km,
     max_burn: F32(max_burn),
+    max_fuel: craft.fuel_kg,
     max_seconds: plan.max_weeks * seconds_per_week,
     target_closeness: closeness_of(plan.target_apoapsis_km, radius),
     top_height: F32((air.top_km - altitude) / scale_height),
@@ -323,8 +332,46 @@ inline fn exp(exponent: Row) -> Row {
 // finished.
 pub data Verdict { status: Status, seconds: F32, seconds_error: F32, fuel: F32, fuel_error: F32 }
 
+// Says that the time and the fuel are within their limits, even with their whole errors added.
+pub spec fn Verdict.keeps_limits(self, course: Course) -> Bool {
+  @seconds_error >= 0.0
+    and @seconds + @seconds_error < course.max_seconds
+    and @fuel_error >= 0.0
+    and @fuel + @fuel_error < course.max_fuel
+}
+
+// Says that the apoapsis is below the target and above the air, wherever it is within its error.
+pub spec fn Progress.has_arrived(self, lane: Lane, course: Course) -> Bool {
+  (closeness, error) = (@closeness.at[lane], @closeness_error.at[lane])
+  error >= 0.0
+    and closeness - error > course.target_closeness
+    and closeness + error < course.top_closeness
+}
+
 // Judges a campaign that doesn't go on. It may have run out of time or fuel some laps ago.
 pub inline fn Progress.verdict(self, lane: Lane, course: Course, rounding: F32) -> Verdict {
+  // A campaign that's called finished is cool, in its target orbit, in time and within its fuel.
+  claim if ending_of(result.status) == :finished {
+    @is_cool(lane, course) and @has_arrived(lane, course) and result.keeps_limits(course)
+  }
+
+  // One whose latest pass may have been over the limit has overheated, unless it had run out of
+  // fuel before that pass, or is too close to call.
+  claim if not @is_cool(lane, course) {
+    ending_of(result.status) is none | some(:overheated | :out_of_fuel)
+  }
+
+  // It's only called overheated or late if it clearly is, and only a full flight finds a crash.
+  claim if ending_of(result.status) == :overheated {
+    @heat.at[lane] - (@heat_error.at[lane] + noise) > course.max_heat
+  }
+
+  claim if ending_of(result.status) == :out_of_time {
+    result.seconds - result.seconds_error > course.max_seconds
+  }
+
+  claim ending_of(result.status) != :crashed
+
   (height, closeness, burned) = (@height.at[lane], @closeness.at[lane], @burned.at[lane])
   (heat, margin) = (@heat.at[lane], @heat_error.at[lane] + noise)
   closeness_error = @closeness_error.at[lane]
@@ -349,8 +396,9 @@ pub inline fn Progress.verdict(self, lane: Lane, course: Course, rounding: F32) 
     height_error / (course.top_height - height) + far_error * (1.0 - 1.45 * closeness) + 2e-6
   burned_error = @burned_error.at[lane] + burned * (rounding + course.burn_error)
   (total, total_error) = (burned + last_burn, burned_error + last_burn * last_error)
+  (fuel, fuel_error) = (-course.mass * (-total).expm1(), course.mass * total_error)
 
-  is_cool = heat + margin < course.max_heat
+  is_cool = (heat < course.max_heat) & (heat + margin < course.max_heat)
   is_hot = heat - margin > course.max_heat
   is_in_time = seconds + seconds_error < course.max_seconds
   is_late = seconds - seconds_error > course.max_seconds
@@ -358,19 +406,20 @@ pub inline fn Progress.verdict(self, lane: Lane, course: Course, rounding: F32) 
   ran_dry = burned - burned_error > course.max_burn
   gets_there = is_cool & is_in_time & (closeness - closeness_error > course.target_closeness)
   is_aloft = (margin < 0.1) & (closeness + closeness_error < course.top_closeness)
+  has_bounds = (closeness_error >= 0.0) & (seconds_error >= 0.0) & (fuel_error >= 0.0)
 
   var status = flying
-  if gets_there & (total + total_error < course.max_burn) { status = Ending.finished.status() }
+  if gets_there & (fuel + fuel_error < course.max_fuel) { status = Ending.finished.status() }
   if gets_there & (total - total_error > course.max_burn) { status = Ending.out_of_fuel.status() }
   if ran_dry & is_in_time { status = Ending.out_of_fuel.status() }
   if is_late & had_fuel & is_cool { status = Ending.out_of_time.status() }
   if is_hot & had_fuel & is_in_time { status = Ending.overheated.status() }
 
   Verdict {
-    status: if is_aloft { status } else { flying },
+    status: if is_aloft & has_bounds { status } else { flying },
     seconds,
     seconds_error,
-    fuel: -course.mass * (-total).expm1(),
-    fuel_error: course.mass * total_error,
+    fuel,
+    fuel_error,
   }
 }

@@ -1,8 +1,6 @@
 import random
 import ./air { Air, Weather }
-import ./campaign { ending_of }
 import ./fleet
-import ./row { lanes }
 import /test/support/samples
 
 // Estimates a campaign in each lane, numbered from 0.
