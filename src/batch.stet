@@ -6,7 +6,7 @@ import ./campaign { Ending, ending_of, seconds_per_week }
 import ./fleet { Entry, Outcome }
 import ./mission { Mission }
 import ./quick_campaign { Course, Verdict }
-import ./quick_fleet { Verdicts }
+import ./quick_fleet { Flight }
 import ./row { lanes }
 import ./trial { Ledger }
 
@@ -83,15 +83,22 @@ fn Sheet.note_verdict(edit self, number: Size, verdict: Verdict) {
   }
 }
 
-// Notes the first `count` verdicts of a row of campaigns, which are numbered from `start`.
-fn Sheet.note_row(edit self, start: Size, count: Int, verdicts: Verdicts) {
+// Notes the first `count` of a flight's campaigns, which are numbered from `start`.
+fn Sheet.note_row(edit self, start: Size, count: Int, flight: Flight) {
   require 0 <= count <= lanes
 
   claim every first: Size {
     if first <= start and (old self).holds(first, start) { @holds(first, start + count) }
   }
 
+  // Only a campaign that has succeeded is counted as finished.
+  claim @sums.ledger.tally.finished - old @sums.ledger.tally.finished
+    <= range_list(0, count).count(lane => 0 <= lane < lanes and flight.has_succeeded(lane))
+
+  verdicts = flight.verdicts()
   for lane in 0..count {
+    invariant @sums.ledger.tally.finished - old @sums.ledger.tally.finished
+      <= range_list(0, lane).count(it => 0 <= it < lanes and flight.has_succeeded(it))
     invariant every first: Size {
       if first <= start and (old self).holds(first, start) { @holds(first, start + lane) }
     }
@@ -168,13 +175,13 @@ fn estimate_batch(air: Air, courses: [Course], seed: Int, first: Size, end: Size
     invariant every sheet in sheets { sheet.holds(first, next) }
 
     count = min(lanes, end - next)
-    for at, verdicts in quick_fleet.fly(air, courses, seed, next) {
+    for at, flight in quick_fleet.fly(air, courses, seed, next) {
       invariant sheets.size == courses.size
       invariant every i, sheet in sheets {
         sheet.holds(first, if i < at { next + count } else { next })
       }
 
-      sheets[at].note_row(next, count, verdicts)
+      sheets[at].note_row(next, count, flight)
     }
 
     next += count

@@ -2,7 +2,7 @@ import ./bands { Band }
 import /test/support/samples
 
 fn verdicts_of(courses: [Course], first: Size) -> List<Verdicts> {
-  fly(samples.tight_mission().air, courses, 7, first)
+  fly(samples.tight_mission().air, courses, 7, first).map(flight => flight.verdicts())
 }
 
 fn tight_courses() -> List<Course> {
