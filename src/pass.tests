@@ -2,45 +2,18 @@ import random
 import ./one_lane
 import /test/support/plain { Lap }
 import /test/support/samples
-
-fn Lap.approach(self) -> Approach {
-  orbit = Orbit { periapsis: F32(@periapsis), apoapsis: F32(@apoapsis) }
-  Approach { orbit, drag: F32(@drag), log_density: F32(@density.ln()) }
-}
-
-fn Lap.layer(self) -> Layer { Layer { scale_height: F32(@scale_height), top: F32(@top) } }
+import /test/support/tolerance { approach_of, layer_of }
 
 // Flies one approach in a given lane, and another in all the rest.
 fn fly_among(approach: Approach, at: Lane, others: Approach, layer: Layer) -> Departure {
   fly(Approaches.by(lane => if lane == at { approach } else { others }), layer).get(at)
 }
 
-fn fly_alone(lap: Lap) -> Departure { fly_among(lap.approach(), 0, lap.approach(), lap.layer()) }
-
-fn is_between(value: F32, a: F64, b: F64, room: F64) -> Bool {
-  min(a, b) - room <= F64(value) <= max(a, b) + room
+fn fly_alone(lap: Lap) -> Departure {
+  fly_among(approach_of(lap), 0, approach_of(lap), layer_of(lap))
 }
 
-// A pass that nearly traps the craft magnifies any error, in the air as much as in the integrator.
-// So the tolerance is on the air: a pass has to fall between the plain integrator's passes through
-// air that's 0.3% thinner and 0.3% thicker. The meters on top of that allow for an F32's rounding.
-// The time, and the heating in a pass that takes off 1 km/s, hardly depend on the air, so they have
-// some room of their own.
-fn expect_agreement(lap: Lap) {
-  fast = fly_alone(lap)
-  thin = plain.fly(Lap { ..lap, density: lap.density * 0.997 }) else {
-    expect not lap.layer().lets_out(fast.orbit)
-    return
-  }
-
-  // On the very brink of a crash, either answer is within the tolerance.
-  thick = plain.fly(Lap { ..lap, density: lap.density * 1.003 }) else return
-  expect lap.layer().lets_out(fast.orbit)
-  expect is_between(fast.orbit.apoapsis, thin.apoapsis, thick.apoapsis, 0.001 + 2e-7 * lap.apoapsis)
-  expect is_between(fast.orbit.periapsis, thin.periapsis, thick.periapsis, 0.001)
-  expect is_between(fast.heating, thin.heating, thick.heating, 0.002 * thin.heating)
-  expect is_between(fast.seconds, thin.seconds, thick.seconds, 0.005 * thin.seconds)
-}
+fn expect_agreement(lap: Lap) { expect tolerance.misfit(lap, fly_alone(lap)) == none }
 
 const usual = Lap {
   periapsis: 105.0,
@@ -58,19 +31,8 @@ test "passes agree with the plain integrator, from a graze to a crash" {
   expect_agreement(Lap { ..usual, periapsis, apoapsis, density, scale_height })
 }
 
-// Spreads a byte over a range, evenly in the logarithm, and rounds it to an F32.
-fn between(low: F64, high: F64, at: u8) -> F64 { F64(F32(low * (high / low).pow(F64(at) / 255.0))) }
-
 test "generated passes agree with the plain integrator" (draws: [u8; 6]) {
-  top = between(150.0, 400.0, draws[0])
-  expect_agreement(Lap {
-    periapsis: F64(F32(top - between(1.0, 140.0, draws[1]))),
-    apoapsis: F64(F32(top + between(1.0, 499000.0, draws[2]))),
-    drag: between(0.001, 1.0, draws[3]),
-    density: between(1e-11, 1e-5, draws[4]),
-    scale_height: between(1.0, 50.0, draws[5]),
-    top,
-  })
+  expect_agreement(tolerance.any_lap(draws))
 }
 
 test "an ordinary pass is far closer than the tolerance" {
@@ -146,19 +108,19 @@ test "a pass that only just climbs out of nearly uniform air" {
 
 test "a pass at the very top of the air changes nothing" {
   lap = Lap { ..usual, periapsis: 200.0 }
-  expect fly_alone(lap).orbit == lap.approach().orbit
+  expect fly_alone(lap).orbit == approach_of(lap).orbit
 }
 
 test "air that overflows an F32 is a crash" {
   lap = Lap { ..usual, density: each(1.0, 1e20, 1e38, 1e100) }
-  expect not lap.layer().lets_out(fly_alone(lap).orbit)
+  expect not layer_of(lap).lets_out(fly_alone(lap).orbit)
 }
 
 test "a pass is the same in any lane, whatever happens beside it" {
   lap = Lap { ..usual, periapsis: each(105.0, 199.0) }
   others = Lap { ..usual, density: each(1e-5, 1e100) }
   at = each(0, 7, lanes - 1)
-  expect fly_among(lap.approach(), at, others.approach(), lap.layer()) == fly_alone(lap)
+  expect fly_among(approach_of(lap), at, approach_of(others), layer_of(lap)) == fly_alone(lap)
 }
 
 test "the quick power of two is close to the library's" {
@@ -171,8 +133,8 @@ test "the quick power of two is close to the library's" {
 test "a graze, whose steps are all equally hot, gets the heating of the air's top" {
   lap = Lap { ..usual, periapsis: each(200.0, 199.99998), density: 1e-13 }
   others = Lap { ..usual, density: each(3e-8, 1e-5) }
-  expected = 0.5 * 1e-13 * (1000.0 * F64(lap.approach().orbit.periapsis_speed())).powi(3) / 1e4
-  flown = fly_among(lap.approach(), 0, others.approach(), usual.layer())
+  expected = 0.5 * 1e-13 * (1000.0 * F64(approach_of(lap).orbit.periapsis_speed())).powi(3) / 1e4
+  flown = fly_among(approach_of(lap), 0, approach_of(others), layer_of(usual))
   expect F64(flown.heating).is_near(expected, 1e-4 * expected)
 }
 

@@ -3,7 +3,7 @@
 # checks/ as the command is built, with and without AVX-512, and runs them.
 set -eu
 
-for name in estimates; do
+for name in estimates plain_models; do
   source=$(dirname "$0")/../checks/$name.stet
   stet build "$source" -o wide
   stet build "$source" --no-avx512 -o narrow
