@@ -99,9 +99,6 @@ fn Sheet.note_row(edit self, start: Size, count: Int, flight: Flight) {
   for lane in 0..count {
     invariant @sums.ledger.tally.finished - old @sums.ledger.tally.finished
       <= range_list(0, lane).count(it => 0 <= it < lanes and flight.has_succeeded(it))
-    invariant every first: Size {
-      if first <= start and (old self).holds(first, start) { @holds(first, start + lane) }
-    }
 
     @note_verdict(start + lane, verdicts.get(lane))
   }
@@ -141,7 +138,6 @@ fn Sheet.close(self, outcomes: [Outcome]) -> Sums {
 
   var sums = @sums
   for at, outcome in outcomes[..@close_calls.size] {
-    invariant sums.ledger.numbers.size == @sums.ledger.numbers.size + at
     invariant every number: Int {
       sums.ledger.numbers.count_of(number)
         == @sums.ledger.numbers.count_of(number) + @close_calls[..at].count(it => it == number)
@@ -171,12 +167,8 @@ fn estimate_batch(air: Air, courses: [Course], seed: Int, first: Size, end: Size
 
   var sheets = List.filled(courses.size, Sheet {}), next = first
   while next < end {
-    invariant first <= next <= end and sheets.size == courses.size
-    invariant every sheet in sheets { sheet.holds(first, next) }
-
     count = min(lanes, end - next)
     for at, flight in quick_fleet.fly(air, courses, seed, next) {
-      invariant sheets.size == courses.size
       invariant every i, sheet in sheets {
         sheet.holds(first, if i < at { next + count } else { next })
       }
@@ -217,15 +209,10 @@ fn queue_rechecks(sheets: [Sheet], bands: [Band]) -> (List<Entry>, List<(Int, In
   claim every at, sheet in sheets { is_queued(sheet, result.0, result.1[at]) }
 
   // Cool bands take the most laps, so they go first, and the lanes end at about the same time.
-  positions = List.filled_by(bands.size, at => at)
-  spec unsorted = positions
-  order = positions.sorted_by(at => bands[at].middle())
-  prove every at in 0..bands.size { order.has(unsorted[at]) }
-
+  order = List.filled_by(bands.size, at => at).sorted_by(at => bands[at].middle())
   var entries = List<Entry>(), places = List.filled(bands.size, (0, 0))
   entries.reserve(sheets.sum(it => it.close_calls.size + it.contenders.size))
   for done, at in order {
-    invariant places.size == bands.size
     invariant every it in order[..done] { is_queued(sheets[it], entries, places[it]) }
 
     start = entries.size

@@ -110,13 +110,9 @@ pub fn fly_each(mission: Mission, seed: Int, entries: [Entry]) -> List<Outcome> 
 
   var positions: [Size?; lanes] = [none; lanes], started: Size = 0
   loop {
-    invariant outcomes.size == entries.size and started <= entries.size
     invariant is_accounted_for(entries[..started], outcomes, positions)
-    invariant fleet.keeps_limits(mission) and every it in outcomes { it.keeps_limits(mission) }
 
     for lane in 0..lanes {
-      invariant outcomes.size == entries.size and started <= entries.size
-      invariant is_accounted_for(entries[..started], outcomes, positions)
       invariant fleet.keeps_limits(mission) and every it in outcomes { it.keeps_limits(mission) }
 
       ending = ending_of(fleet.status[lane]) else continue

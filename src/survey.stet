@@ -41,8 +41,6 @@ fn fly_part(
 
   var all = List.filled(bands.size, Sums {}), next = first
   while next < end {
-    invariant first <= next <= end and all_cover(all, bands.size, first, next)
-
     batch_end = next + min(batch_size, end - next)
     join(edit all, batch.fly(mission, bands, courses, seed, next, batch_end))
     next = batch_end

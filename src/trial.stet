@@ -138,8 +138,6 @@ fn fly_part(mission: Mission, band: Band, seed: Int, first: Size, end: Size) -> 
 
   var ledger = Ledger.new(), next = first
   while next < end {
-    invariant first <= next <= end and ledger.covers(first, next)
-
     count = min(batch_size, end - next)
     for at, outcome in fleet.fly(mission, band, seed, next, count) {
       invariant ledger.covers(first, next + at)
