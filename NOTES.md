@@ -37,6 +37,7 @@
   quarter and a half of each top, rounded to three digits. A band that's given may go over the limit.
 - The altitudes in the report are for the craft's starting mass, and are never low enough to crash
   in the median air.
+- More than 2^56 campaigns are refused as bad input.
 - A mission is refused if it has an unknown name, starts with its periapsis outside the air, or has
   a target that's inside the air or isn't below its start. So is a number outside the wide ranges in
   src/mission.stet and src/air.stet, which keep the arithmetic within an F32.

@@ -53,7 +53,7 @@ fn main() -> u8 {
       and pick == chosen
   }
 
-  // Nothing else is written as the answer.
+  // What it writes is that report.
   claim before io.write_stdout(output) { last report.text returned text and output == text.bytes }
 
   options = cli.read<Options>("skim") catch e { return cli.report(e) }

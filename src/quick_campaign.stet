@@ -355,8 +355,8 @@ pub inline fn Progress.verdict(self, lane: Lane, course: Course, rounding: F32) 
     @is_cool(lane, course) and @has_arrived(lane, course) and result.keeps_limits(course)
   }
 
-  // One whose latest pass may have been over the limit has overheated, unless it had run out of
-  // fuel before that pass, or is too close to call.
+  // One whose latest pass may have been over the limit has overheated, is out of fuel, or is too
+  // close to call.
   claim if not @is_cool(lane, course) {
     ending_of(result.status) is none | some(:overheated | :out_of_fuel)
   }
