@@ -106,6 +106,17 @@ test "a pass that only just climbs out of nearly uniform air" {
   })
 }
 
+test "a pass whose two hottest steps are exactly as hot as each other" {
+  expect_agreement(Lap {
+    periapsis: 114.64530944824219,
+    apoapsis: 411.42132568359375,
+    drag: 0.03125,
+    density: 1.085958018536632e-7,
+    scale_height: 9.582690238952637,
+    top: 240.5740966796875,
+  })
+}
+
 test "a pass at the very top of the air changes nothing" {
   lap = Lap { ..usual, periapsis: 200.0 }
   expect fly_alone(lap).orbit == approach_of(lap).orbit
