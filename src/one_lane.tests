@@ -143,7 +143,7 @@ fn power_of_two(exponent: F32) -> F32 {
 
 fn Pass.note_heating(edit self, heating: F32, is_flown: Bool) {
   (latest, peak) = (@latest, @peak)
-  is_peak = is_flown & (heating > peak)
+  is_peak = is_flown & (heating >= peak)
   @after_peak = if is_flown & (latest == peak) { heating } else { @after_peak }
   @before_peak = if is_peak { latest } else { @before_peak }
   @peak = if is_peak { heating } else { peak }

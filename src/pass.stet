@@ -234,8 +234,10 @@ inline fn power_of_two(exponent: Row) -> Row {
   ]) * whole.whole_power_of_two()
 }
 
+// Of two steps that are equally hot, the later is the peak. So the latest step is only as hot as
+// the peak if it is the peak.
 inline fn Passes.note_heating(edit self, heating: Row, is_flown: Mask) {
-  is_peak = is_flown.both(@peak.is_below(heating))
+  is_peak = is_flown.both(Mask.by(lane => @peak.at[lane] <= heating.at[lane]))
   was_peak = is_flown.both(Mask.by(lane => @latest.at[lane] == @peak.at[lane]))
   @after_peak = was_peak.choose(heating, @after_peak)
   @before_peak = is_peak.choose(@latest, @before_peak)
