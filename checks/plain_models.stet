@@ -16,13 +16,13 @@ import /test/support/tolerance { approach_of, layer_of }
 const rows_of_passes = 100
 const sweeps = 100
 
-fn compare_passes(seed: Int) {
+fn compare_passes(seed: Int, lap_of: fn([u8; 6]) -> Lap) {
   var rng = random.new(seed)
   (top, scale_height) = (u8(rng.below(256)), u8(rng.below(256)))
   laps = List.filled_by(lanes, _ => {
     var draws = [top, 0, 0, 0, 0, scale_height]
     for at in 1..5 { draws[at] = u8(rng.below(256)) }
-    tolerance.any_lap(draws)
+    lap_of(draws)
   })
 
   flown = pass.fly(Approaches.by(lane => approach_of(laps[lane])), layer_of(laps[0]))
@@ -100,7 +100,8 @@ fn compare_campaigns(mission: Mission, count: Size, time_share: F64 = 1e-4) {
 }
 
 fn main() {
-  parallel.each_index(rows_of_passes, seed => compare_passes(seed))
+  parallel.each_index(rows_of_passes, seed => compare_passes(seed, tolerance.any_lap))
+  parallel.each_index(rows_of_passes, seed => compare_passes(seed, tolerance.any_odd_lap))
   parallel.each_index(sweeps, seed => sweep(seed))
   compare_campaigns(samples.tight_mission(), 3 * lanes)
   compare_campaigns(samples.low_top(), 3 * lanes)

@@ -117,6 +117,10 @@ test "a pass whose two hottest steps are exactly as hot as each other" {
   })
 }
 
+test "a slow pass that's less than a meter into the air" {
+  expect_agreement(Lap { ..usual, periapsis: 199.999267578125, apoapsis: 217.0, density: 1e-9 })
+}
+
 test "a pass at the very top of the air changes nothing" {
   lap = Lap { ..usual, periapsis: 200.0 }
   expect fly_alone(lap).orbit == approach_of(lap).orbit

@@ -52,7 +52,10 @@ fn Lap.step(self, state: State, time: F64) -> State {
 // Steps are short in the air, and shortest at its top, where the drag starts and stops abruptly.
 fn Lap.step_time(self, state: State) -> F64 {
   coasting = 0.002 * (state.distance().powi(3) / gravity).sqrt()
-  to_top = (state.altitude() - @top).abs() * 1000.0 / state.climb().abs()
+  gap = (state.altitude() - @top).abs() * 1000.0
+
+  // Even in level flight, a step's trial points stray up and down by about its time squared.
+  to_top = min(gap / state.climb().abs(), gap.sqrt())
   min(max(to_top / 2.0, 0.001), if state.altitude() < @top { 0.5 } else { coasting })
 }
 

@@ -54,3 +54,17 @@ pub fn any_lap(draws: [u8; 6]) -> Lap {
     top,
   }
 }
+
+// The same, for the odder laps that a mission may have: any top, and from a meter under it, where
+// corrections can leave a craft, down to the ground.
+pub fn any_odd_lap(draws: [u8; 6]) -> Lap {
+  (top, drag) = (between(50.0, 1000.0, draws[0]), between(1e-5, 1000.0, draws[3]))
+  Lap {
+    periapsis: F64(F32(top - between(0.001, 0.999 * top, draws[1]))),
+    apoapsis: F64(F32(top + between(0.01, 499000.0, draws[2]))),
+    drag,
+    density: between(1e-14, 1e-5, draws[4]) / drag,
+    scale_height: between(1.0, 50.0, draws[5]),
+    top,
+  }
+}
