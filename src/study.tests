@@ -1,4 +1,6 @@
 import random
+import ./air { Air }
+import ./mission { Craft, Plan }
 import /test/support/samples
 
 fn report_on(mission: Mission, trials: [Trial], allowed: Percent) -> Text {
@@ -25,6 +27,36 @@ test "so is the report on a generated mission" (seed: Int) {
   (mission, drawn) = samples.any_study(edit rng, 40.0)
   all = [drawn, Band { ..drawn, high: drawn.high * samples.between(edit rng, 1.0, 2.0) }]
   expect_same_report(mission, all, seed, 1 + rng.below(48), 100)
+}
+
+// The air is very thin and is given far below the passes, so ln of its density rounds coarsely.
+test "so it is when roundings all lean one way, in a pass that's just over the limit" {
+  thin = Mission {
+    craft: Craft {
+      mass_kg: 284.52655,
+      area_m2: 1581.4088,
+      heating_limit_w_cm2: 0.0004245583,
+      fuel_kg: 26.78963,
+      specific_impulse_s: 97.460785,
+    },
+    air: Air {
+      density_kg_m3: 1.0,
+      at_altitude_km: 42.957924,
+      scale_height_km: 6.217425,
+      top_km: 816.8424,
+      pass_scatter: 0.73101115,
+      campaign_scatter: 0.008215902,
+    },
+    plan: Plan {
+      start_periapsis_km: 196.74425,
+      start_apoapsis_km: 52424.668,
+      target_apoapsis_km: 50400.0,
+      max_weeks: 4.5972986,
+      max_correction_km: 100.0,
+    },
+  }
+
+  expect_same_report(thin, [Band { low: 0.00028350318, high: 0.00029405992 }], 15046983, 19, 95)
 }
 
 test "bands that are too close to tell apart are flown in full, so the first wins a tie" {
