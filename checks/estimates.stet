@@ -12,9 +12,15 @@ import /src/pass { Approaches }
 import /src/quick_campaign { Course }
 import /src/quick_fleet
 import /src/row { lanes }
+import /test/support/in_step
 import /test/support/samples { between }
 
 const missions = 30_000
+const odd_missions = 100_000
+
+// The bounds take roundings to be random. So one that's nearly reached in the laps that are flown
+// here would be passed in the billions that users fly.
+const share_of_bounds = 0.8
 
 // A campaign just after one of its laps.
 data Snapshot { campaign: Campaign, heating: F32, hottest: F32 }
@@ -105,7 +111,21 @@ fn compare(edit seen: Seen, seed: Int) {
   }
 }
 
+// Returns how many laps it compared.
+fn compare_laps(seed: Int) -> Int {
+  var rng = random.new(seed)
+  laps = between(edit rng, 3.0, if rng.below(100) == 0 { 80_000.0 } else { 300.0 })
+  (mission, band) = samples.any_odd_study(edit rng, laps)
+  in_step.compare(mission, band, seed, share_of_bounds) catch e {
+    fail error.other("seed {seed}: {e}, in {band} of {mission}")
+  }
+}
+
 fn main() {
+  laps = parallel.filled_by(odd_missions, seed => compare_laps(seed)).sum()
+  Console.print("{laps} laps were well within their bounds")
+  if laps < 500 * odd_missions { fail error.other("too few laps were compared") }
+
   seen = parallel.fold(
     missions,
     256,

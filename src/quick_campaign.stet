@@ -17,7 +17,7 @@ import ./quick_pass { Ellipse, Weights }
 import ./row { Lane, Mask, Row, lanes, rounder, zeros }
 
 // The error in ln of a pass's density, from roundings that change at each pass.
-const noise: F32 = 1.25e-5
+pub const noise: F32 = 1.25e-5
 
 // Above this many km, an F32's altitudes are twice as far apart, and again above twice this.
 const coarse_altitude = 128.0
@@ -31,7 +31,7 @@ const overrun: F32 = 1.001
 // of a heating over the band's middle, and a burn is ln of the mass before it over the mass after.
 pub type Course {
   altitude: F32,  // of the reference radius, in km
-  radius_km: F32,
+  pub readonly radius_km: F32,
   scale_height: F32,    // in reference radii
   radian_seconds: F32,  // on a circular orbit there
   drag: F32,            // a quick pass's, in the median air there, at the starting mass
@@ -63,7 +63,7 @@ pub type Course {
   coarse_height: F32,
 
   // The errors of the formulas for a correction and a period, as shares.
-  burn_error: F32,
+  pub readonly burn_error: F32,
   period_error: F32,
 
   bias: F32,  // an error in ln of the drag that may be the same at each pass

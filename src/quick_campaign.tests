@@ -1,8 +1,7 @@
 import random
 import ./air { Air, Weather }
-import ./campaign { Campaign, layer_of }
 import ./fleet
-import ./pass { Approaches }
+import /test/support/in_step
 import /test/support/samples
 
 // Estimates a campaign in each lane, numbered from 0.
@@ -56,59 +55,15 @@ test "what it's sure of in a generated mission is right" (seed: Int) {
   _ = compare(mission, band, seed)
 }
 
-// Flies a row both ways in step, and returns how many laps it compared. An error in a bound shows
-// here at once, where an ending would only be wrong in the rare campaign that's just at a limit.
-fn compare_laps(mission: Mission, band: Band, seed: Int) -> Int {
-  course = Course.of(mission, band) else return 0
-  var progress = course.start(), lap = 0, compared = 0
-  var full = List.filled_by(lanes, number => Campaign.new(mission, seed, number))
-  while progress.goes_on(course).has_any() {
-    lap += 1
-    flies = progress.goes_on(course)
-    weather = Row.by(lane => full[lane].weather.log_factor())
-    _ = progress.fly_lap(course, weather, rounding_on(lap))
-    flown = pass.fly(Approaches.by(lane => full[lane].approach(mission)), layer_of(mission))
-    for lane in 0..lanes {
-      (before, departure) = (full[lane], flown.get(lane))
-      full[lane] = before.after_lap(departure, mission, band.aim())
-      if not flies.at[lane] { continue }
-
-      // An estimate only outlasts its campaign to be sure that it's late or dry.
-      expect before.ending() is none | some(:out_of_time | :out_of_fuel)
-      if before.ending() is not none or not progress.heat_error.at[lane].is_finite() { continue }
-
-      heat = (F64(departure.heating) / F64(band.middle())).ln()
-      expect heat.is_near(progress.heat.at[lane], progress.heat_error.at[lane] + noise)
-      if not layer_of(mission).lets_out(departure.orbit) {
-        expect progress.verdict(lane, course, rounding_by(lap)).status == flying
-        continue
-      }
-
-      closeness = 0.5 * F64(course.radius_km) / (F64(mars_radius) + F64(departure.orbit.apoapsis))
-      expect closeness.is_near(progress.closeness.at[lane], progress.closeness_error.at[lane])
-
-      burned = -(-F64(before.fuel_used) / F64(mission.craft.mass_kg)).log1p()
-      room = progress.burned_error.at[lane] + burned * (rounding_by(lap) + course.burn_error)
-      expect burned.is_near(progress.burned.at[lane], room)
-
-      verdict = progress.verdict(lane, course, rounding_by(lap))
-      expect (before.seconds + departure.seconds).is_near(verdict.seconds, verdict.seconds_error)
-      compared += 1
-    }
-  }
-
-  compared
-}
-
 test "the heat, orbit, fuel and time are within their bounds at every lap of the example" {
   set_time_limit(120s)
-  expect compare_laps(samples.orbiter(), Band { low: 0.075, high: 0.3 }, 1) > 300 * lanes
+  expect in_step.compare(samples.orbiter(), Band { low: 0.075, high: 0.3 }, 1) > 300 * lanes
 }
 
 test "so they are in a generated mission" (seed: Int) {
   var rng = random.new(seed)
   (mission, band) = samples.any_study(edit rng, 100.0)
-  _ = compare_laps(mission, band, seed)
+  _ = in_step.compare(mission, band, seed)
 }
 
 test "a heating on the band's edge or at the limit is too close to call" {

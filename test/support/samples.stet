@@ -89,3 +89,56 @@ pub fn any_study(edit rng: Rng, laps: F64) -> (Mission, Band) {
 
   (Mission { craft, air, plan }, Band { low: heating / width, high: heating * width })
 }
+
+// Draws as `between` does, but a sixth of the time it's one of the range's ends.
+fn toward_ends(edit rng: Rng, low: F64, high: F64) -> F32 {
+  match rng.below(12) {
+    0 => F32(low)
+    1 => F32(high)
+    else => between(edit rng, low, high)
+  }
+}
+
+// Draws a mission and a band from all that can be estimated, however unlikely, and a little beyond.
+pub fn any_odd_study(edit rng: Rng, laps: F64) -> (Mission, Band) {
+  heating = toward_ends(edit rng, 0.00025, 200.0)
+  width = 1.0 + toward_ends(edit rng, 1e-4, 1000.0)
+  scale_height_km = toward_ends(edit rng, 5.3, 15.9)
+  altitude = F32(5.0 + 251.0 * rng.float())  // where the median air gives that heating
+  at_altitude_km = F32(256.0 * rng.float())
+  density = heating / 2e6 * ((altitude - at_altitude_km) / scale_height_km).exp()
+  air = Air {
+    density_kg_m3: density.clamp(1e-20, 1.0),
+    at_altitude_km,
+    scale_height_km,
+    top_km: (altitude + scale_height_km * toward_ends(edit rng, 5.0, 100.0)).clamp(50.0, 1000.0),
+    pass_scatter: toward_ends(edit rng, 0.01, 1.0),
+    campaign_scatter: toward_ends(edit rng, 0.001, 1.0),
+    persistence: if rng.below(2) == 0 { 0.0 } else { 1.0 - toward_ends(edit rng, 1e-4, 1.0) },
+  }
+
+  slowing = toward_ends(edit rng, 1e-6, 0.05)
+  mass_kg = between(edit rng, 0.1, 50_000.0)
+  craft = Craft {
+    mass_kg,
+    area_m2: (3.0 * mass_kg * slowing / heating).clamp(1e-4, 1e6),
+    heating_limit_w_cm2: min(heating * toward_ends(edit rng, 1.1, 1000.0), 1000.0),
+    fuel_kg: mass_kg * toward_ends(edit rng, 0.01, 0.666),
+    specific_impulse_s: toward_ends(edit rng, 10.0, 100_000.0),
+  }
+
+  target_apoapsis_km = air.top_km + toward_ends(edit rng, 1.0, 400_000.0)
+  braking = between(edit rng, 0.01, 1.0) * F32(laps) * slowing
+  start = 3400.0 / max(3400.0 / (3400.0 + target_apoapsis_km) - 3.0 * braking, 0.007) - 3400.0
+  periapsis = altitude + scale_height_km * F32(12.0 * rng.float() - 3.0)
+  lap_weeks = 0.012 * (1.0 + target_apoapsis_km / 7000.0).pow(1.5)
+  plan = Plan {
+    start_periapsis_km: periapsis.clamp(1.0, air.top_km - 1.0),
+    start_apoapsis_km: max(start, target_apoapsis_km + 0.5),
+    target_apoapsis_km,
+    max_weeks: min(F32(laps) * lap_weeks * between(edit rng, 0.5, 10.0), 1000.0),
+    max_correction_km: [0.0, 3.0, 100.0, between(edit rng, 1e-6, 100.0)][rng.below(4)],
+  }
+
+  (Mission { craft, air, plan }, Band { low: heating / width, high: heating * width })
+}
