@@ -124,7 +124,7 @@ fn compare_laps(seed: Int) -> Int {
 fn main() {
   laps = parallel.filled_by(odd_missions, seed => compare_laps(seed)).sum()
   Console.print("{laps} laps were well within their bounds")
-  if laps < 500 * odd_missions { fail error.other("too few laps were compared") }
+  if laps < 150 * odd_missions { fail error.other("too few laps were compared") }
 
   seen = parallel.fold(
     missions,

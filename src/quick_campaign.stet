@@ -16,8 +16,9 @@ import ./orbit { Orbit, mars_gravity, mars_radius }
 import ./quick_pass { Ellipse, Weights }
 import ./row { Lane, Mask, Row, lanes, rounder, zeros }
 
-// The error in ln of a pass's density, from roundings that change at each pass.
-pub const noise: F32 = 1.25e-5
+// The error in ln of a pass's density, from roundings that change at each pass. They're largest in
+// thin air whose density is given far from the passes, where they reach 1.4e-5 once in a billion.
+pub const noise: F32 = 2e-5
 
 // Above this many km, an F32's altitudes are twice as far apart, and again above twice this.
 const coarse_altitude = 128.0
@@ -101,11 +102,12 @@ pub fn Course.of(mission: Mission, band: Band) -> Course? {
   burn_error = 4e-6 + reach * (0.025 + reach)
   max_burn = -(-F64(craft.fuel_kg) / craft.mass_kg).log1p()
 
-  // Roundings add up to a square root, and `noise` plus this for each lap is a tangent to it. But
-  // the largest correction is rounded the same way each time, unless it's a round number.
+  // Roundings add up to a square root, and `noise` plus this for each lap is a line above it. But
+  // the largest correction is rounded the same way each time, unless it's a round number. That can
+  // be by a whole rounding, and gets a quarter more, so that no bound is ever nearly reached.
   jitter = 2.4e-5 / (scale_height * scale_height)
   is_round = plan.max_correction_km + 128.0 - 128.0 == plan.max_correction_km
-  steady_jitter = 3e-8 + if is_round { 0.0 } else { coarse_rounding / scale_height }
+  steady_jitter = 3e-8 + if is_round { 0.0 } else { 1.25 * coarse_rounding / scale_height }
 
   Course {
     altitude: F32(altitude),
