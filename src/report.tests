@@ -1,3 +1,4 @@
+import /test/support/plain
 import /test/support/samples
 
 fn report_on(tally: Tally, allowed: Percent) -> Text {
@@ -37,6 +38,40 @@ test "a band that never finished has no weeks or fuel" {
 test "a sample that's too small to be sure of gets a warning" {
   expect report_on(Tally { finished: 100 }, 1).contains("its true share may be up to 2.635%")
   expect not report_on(Tally { finished: 1000 }, 1).contains("Careful")
+}
+
+// Returns the numbers in each row of the table of altitudes, as someone would read them.
+fn printed_corridor(mission: Mission, band: Band) -> List<List<F64>> {
+  corridor(mission, band)
+    .lines()[2..]
+    .map(line => line.words().map(word => word.to_float() else panic("it's a number")))
+}
+
+// Flies the craft through air that's `factor` times the median, by the plain integrator.
+fn plain_pass(mission: Mission, periapsis: F64, apoapsis: F64, factor: F64 = 1.0) -> plain.Flown? {
+  Mission { craft, air, .. } = mission
+  scale_height = F64(air.scale_height_km)
+  median = F64(air.density_kg_m3) * ((F64(air.at_altitude_km) - periapsis) / scale_height).exp()
+  drag = 0.5 * F64(craft.drag_coefficient) * F64(craft.area_m2) / F64(craft.mass_kg)
+  top = F64(air.top_km)
+  plain.fly(plain.Lap { periapsis, apoapsis, drag, density: factor * median, scale_height, top })
+}
+
+test "a band that goes over the limit doesn't let the craft dip to where it overheats" {
+  for row in printed_corridor(samples.orbiter(), Band { low: 0.03, high: 0.7 }) {
+    expect row[2] == row[3]
+  }
+}
+
+test "a pass at the example's lowest printed altitudes doesn't overheat or crash" {
+  row = printed_corridor(samples.orbiter(), Band { low: 0.075, high: 0.3 })[each(0..5)]
+  expect plain_pass(samples.orbiter(), row[3], row[0]) is some(flown) and flown.heating <= 0.6
+}
+
+test "the altitudes are for the apoapsis that's printed, which is above the air" {
+  mission = samples.short_mission([("450", each("200.4", "201.4"))])
+  row = printed_corridor(mission, Band { low: 0.075, high: 0.3 })[4]
+  expect row[0] == 201.0 and plain_pass(mission, row[3], row[0]) is not none
 }
 
 expect share(1, 1_000_000) == "<0.01%"
