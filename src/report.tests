@@ -1,3 +1,4 @@
+import random
 import /test/support/plain
 import /test/support/samples
 
@@ -72,6 +73,35 @@ test "the altitudes are for the apoapsis that's printed, which is above the air"
   mission = samples.short_mission([("450", each("200.4", "201.4"))])
   row = printed_corridor(mission, Band { low: 0.075, high: 0.3 })[4]
   expect row[0] == 201.0 and plain_pass(mission, row[3], row[0]) is not none
+}
+
+// The thinner and the thicker air, and the 0.2%, are the integrator's tolerance.
+test "each printed altitude is safe to fly, and a tenth of a km lower isn't" (seed: Int) {
+  set_time_limit(120s)
+  var rng = random.new(seed)
+  (mission, drawn) = if rng.below(2) == 0 {
+    samples.any_study(edit rng, 300.0)
+  } else {
+    samples.any_odd_study(edit rng, 300.0)
+  }
+
+  factor = samples.between(edit rng, 0.1, 100.0)
+  band = Band { low: drawn.low * factor, high: drawn.high * factor }
+  (limit, top) = (mission.craft.heating_limit_w_cm2, F64(mission.air.top_km))
+  row = printed_corridor(mission, band)[rng.below(5)]
+  expect row[0] > top
+  for at, heating in [band.low, band.high, limit] {
+    (altitude, most) = (row[1 + at], F64(min(heating, limit)))
+    if altitude < top {
+      expect plain_pass(mission, altitude, row[0], 0.997) is some(flown)
+        and flown.heating <= 1.002 * most
+    }
+
+    // The search itself may be a meter high.
+    if plain_pass(mission, min(altitude - 0.101, top), row[0], 1.003) is some(lower) {
+      expect lower.heating >= 0.998 * most
+    }
+  }
 }
 
 expect share(1, 1_000_000) == "<0.01%"
