@@ -35,8 +35,9 @@
 - A correction never lifts the periapsis above the top of the air.
 - The usual bands have tops at 20%, 30% and so on up to 80% of the heating limit, and bottoms at a
   quarter and a half of each top, rounded to three digits. A band that's given may go over the limit.
-- The altitudes in the report are for the craft's starting mass, and are never low enough to crash
-  in the median air.
+- The altitudes in the report are for the craft's starting mass, and are rounded up to a tenth of a
+  km. None that's inside the air is low enough to crash or overheat in the median air, even for a band
+  that goes over the limit. Each is for the apoapsis beside it, which is rounded to a km.
 - More than 2^56 campaigns are refused as bad input.
 - A mission is refused if it has an unknown name, starts with its periapsis outside the air, or has
   a target that's inside the air or isn't below its start. So is a number outside the wide ranges in

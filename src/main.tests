@@ -24,11 +24,11 @@ test "it compares the bands, and says how low to dip" with scenarios {
 
       How low to dip, in km, if the air is at its median:
       apoapsis  no higher than  no lower than  fails below
-          1000           105.2          100.4         92.9
-           819           105.0          100.3         92.8
-           671           104.9          100.1         92.7
-           549           104.8          100.0         92.8
-           450           104.7          100.0         92.9
+          1000           105.3          100.5         92.9
+           819           105.1          100.3         92.8
+           671           104.9          100.2         92.8
+           549           104.8          100.1         92.8
+           450           104.8          100.1         93.0
 
       """
     expect run_command("short.json -n 40 -b 0.05:0.1 -b 0.1:0.2 -b 0.5:0.6 --allow 10")

@@ -102,14 +102,18 @@ fn recommendation(chosen: Trial, allowed: Percent, limit: Str) -> Text {
   lines
 }
 
+// People fly these numbers as they're printed. So each altitude is for the rounded apoapsis, is
+// rounded up, and stays under the heating limit even if the band doesn't.
 fn corridor(mission: Mission, band: Band) -> Text {
   (start, target) = (mission.plan.start_apoapsis_km, mission.plan.target_apoapsis_km)
+  (limit, above_the_air) = (mission.craft.heating_limit_w_cm2, mission.air.top_km.floor() + 1.0)
   var rows: List<List<Text>> = [["apoapsis", "no higher than", "no lower than", "fails below"]]
   for quarters in 0..=4 {
-    apoapsis = start * (target / start).pow(F32(quarters) / 4.0)
+    apoapsis = max((start * (target / start).pow(F32(quarters) / 4.0)).round(), above_the_air)
     var row: List<Text> = [apoapsis.to_fixed(0)]
-    for heating in [band.low, band.high, mission.craft.heating_limit_w_cm2] {
-      row.push(dip.lowest(heating, apoapsis, mission).to_fixed(1))
+    for heating in [band.low, band.high, limit] {
+      altitude = F64(dip.lowest(min(heating, limit), apoapsis, mission))
+      row.push(((altitude * 10.0).ceil() / 10.0).to_fixed(1))
     }
 
     rows.push(row)

@@ -1,6 +1,6 @@
 #!/bin/sh
-# A full study of the example, of 1.4 million campaigns. study.txt was printed by flying every one of
-# them in full, before the program had estimates.
+# A full study of the example, of 1.4 million campaigns. The bands' numbers in study.txt come from
+# flying every one of them in full, before the program had estimates.
 set -eu
 
 here=$(dirname "$0")
