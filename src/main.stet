@@ -53,6 +53,22 @@ fn main() -> u8 {
       and pick == chosen
   }
 
+  // Those trials are the study's, and the share that they're held to is the one that was asked for.
+  claim before report.text(_, shown, _, allowed) {
+    (last study.run returned flown and identical(flown, shown))
+      and (last cli.read<Options>(_, _, _, _, _) returned asked and allowed == asked.allow)
+  }
+
+  // The study is of the mission that was read, with the options that were given.
+  claim before study.run(flown, compared, seed, campaigns, allowed) {
+    (last mission.read returned parsed and identical(flown, parsed))
+      and (last cli.read<Options>(_, _, _, _, _) returned asked
+        and (asked.bands.is_empty() or identical(compared, asked.bands[..]))
+        and seed == asked.seed
+        and campaigns == asked.campaigns
+        and allowed == asked.allow)
+  }
+
   // What it writes is that report.
   claim before io.write_stdout(output) { last report.text returned text and output == text.bytes }
 

@@ -12,7 +12,9 @@ pub fn text(mission: Mission, trials: [Trial], best: Size?, allowed: Percent) ->
   // The advice and the altitudes are for that trial's band, and there are none without one.
   claim before recommendation(advised, _, _) { best is some(at) and identical(advised, trials[at]) }
   claim before corridor(_, band) { best is some(at) and identical(band, trials[at].band) }
-  claim before comparison(shown, marked, _) { identical(shown, trials) and marked == best }
+  claim before comparison(shown, marked, judged_by) {
+    identical(shown, trials) and marked == best and judged_by == allowed
+  }
 
   limit = "{allowed.text().without_trailing_zeros()}%"
   rows = comparison(trials, best, allowed)
