@@ -10,6 +10,11 @@
 - **Is the answer a band or an altitude?** A band, which is what the craft steers by. The report
   also turns it into altitudes for the median air, at five sizes of orbit.
 - **What if one pass both overheats the craft and brings it down?** It has crashed.
+- **May a band that goes over the heating limit be recommended?** Yes, if few enough of its campaigns
+  fail. The advice names the whole band, but its altitudes stop at the limit.
+- **Must the answer be exactly that of flying every campaign in full?** Nearly all are only
+  estimated, within bounds that are tested and not proved. So a rare campaign that's just at a limit
+  could be counted under another ending. Flying all in full would take about seven times as long.
 
 ## Rules that must always hold
 1. Each campaign ends as exactly one of finished, overheated, out of fuel, crashed or out of time,
@@ -36,8 +41,8 @@
 - The usual bands have tops at 20%, 30% and so on up to 80% of the heating limit, and bottoms at a
   quarter and a half of each top, rounded to three digits. A band that's given may go over the limit.
 - The altitudes in the report are for the craft's starting mass, and are rounded up to a tenth of a
-  km. None that's inside the air is low enough to crash or overheat in the median air, even for a band
-  that goes over the limit. Each is for the apoapsis beside it, which is rounded to a km.
+  km. None that's inside the air is low enough to crash or overheat in the median air. Each is for
+  the apoapsis beside it, which is rounded to a km, and never into the air.
 - More than 2^56 campaigns are refused as bad input.
 - A mission is refused if it has an unknown name, starts with its periapsis outside the air, or has
   a target that's inside the air or isn't below its start. So is a number outside the wide ranges in

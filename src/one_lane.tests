@@ -1,4 +1,4 @@
-// The integrator of src/pass.stet as it was before it was tuned, for one pass at a time. The tuned
+// The integrator of src/pass.stet without its tuning, for one pass at a time. The tuned
 // one has to give the same bits, and explains the arithmetic.
 import math { pi }
 import ./orbit { Orbit, mars_radius }
