@@ -33,8 +33,7 @@ fn compare_passes(seed: Int, lap_of: fn([u8; 6]) -> Lap) {
   }
 }
 
-// Says that two passes differ by more than a tenth of the tolerance, for laps that are all but
-// equal.
+// Says that two passes differ by a good part of the tolerance, for laps that are all but equal.
 fn is_jump(lap: Lap, a: Departure, b: Departure) -> Bool {
   (planned, from, to) = (approach_of(lap).orbit, a.orbit, b.orbit)
   (fall, sink) = (planned.apoapsis - from.apoapsis, planned.periapsis - from.periapsis)
