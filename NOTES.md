@@ -1,20 +1,7 @@
 # Notes
 
 ## Open questions about the spec
-- **What counts as a failure?** Every campaign that doesn't finish, and not only one that overheats.
-- **Which of the allowed bands is best?** The one whose finished campaigns take the fewest weeks on
-  average. Fuel breaks a tie, and then the order in which the bands were given.
-- **Is the failure share the one that was seen, or the true one?** The one that was seen, in the
-  campaigns that were flown. If the true share could be over the allowed one (Wilson's bound, at
-  95%), the band is still recommended, with a warning.
-- **Is the answer a band or an altitude?** A band, which is what the craft steers by. The report
-  also turns it into altitudes for the median air, at five sizes of orbit.
-- **What if one pass both overheats the craft and brings it down?** It has crashed.
-- **May a band that goes over the heating limit be recommended?** Yes, if few enough of its campaigns
-  fail. The advice names the whole band, but its altitudes stop at the limit.
-- **Must the answer be exactly that of flying every campaign in full?** Nearly all are only
-  estimated, within bounds that are tested and not proved. So a rare campaign that's just at a limit
-  could be counted under another ending. Flying all in full would take about seven times as long.
+None.
 
 ## Rules that must always hold
 1. Each campaign ends as exactly one of finished, overheated, out of fuel, crashed or out of time,
@@ -26,11 +13,28 @@
 5. A single pass agrees with a plain integrator, within tolerance.
 6. The same mission and seed give the same answer, and every band meets the same atmospheres. A
    campaign doesn't depend on its lane, its neighbors or the number of cores.
-7. The report is the one that flying every campaign in full would give. So a change to the rules in
-   src/campaign.stet needs the same change in src/quick_campaign.stet, and one to the arithmetic in
-   src/pass.stet needs the bounds in src/quick_pass.stet to be checked again.
+7. The report is the one that flying every campaign in full would give. Campaigns may be estimated,
+   but any known difference from full flights is a bug. So a change to the rules in
+   src/campaign.stet needs the same change in src/quick_campaign.stet, or else the missions that it
+   touches mustn't be estimated. One to the arithmetic in src/pass.stet needs the bounds in
+   src/quick_pass.stet to be checked again.
+8. Once a campaign's walk-out has begun, no burn of it ever lowers the periapsis.
+9. No printed "no lower than" that's inside the air leaves less than the minimum lifetime in the
+   median air.
+10. With no minimum lifetime, or 0, the walk-out changes no answer and costs no time.
 
 ## Other rules
+- Every campaign that doesn't finish is a failure, and not only one that overheats.
+- The best of the allowed bands is the one whose finished campaigns take the fewest weeks on average.
+  Fuel breaks a tie, and then the order in which the bands were given.
+- A band's failure share is the one that was seen, in the campaigns that were flown. If the true
+  share could be over the allowed one (Wilson's bound, at 95%), the band is still recommended, with a
+  warning.
+- The answer is a band, which is what the craft steers by. The report also turns it into altitudes
+  for the median air, at five sizes of orbit.
+- A pass that both overheats the craft and brings it down is a crash.
+- A band that goes over the heating limit may be recommended, if few enough of its campaigns fail.
+  The advice names the whole band, but its altitudes stop at the limit.
 - A band's weeks and fuel cover only its campaigns that finished, and the fuel includes the last
   burn. A band with no finished campaign is never recommended, even if 100% may fail.
 - A share that equals the allowed one is allowed. So is heating that's exactly at the limit, and
@@ -47,3 +51,19 @@
 - A mission is refused if it has an unknown name, starts with its periapsis outside the air, or has
   a target that's inside the air or isn't below its start. So is a number outside the wide ranges in
   src/mission.stet and src/air.stet, which keep the arithmetic within an F32.
+
+### The walk-out
+- `plan.min_lifetime_hours` is 0 to 1,000, and anything else is bad input. 0 means no walk-out.
+- The lifetime after a pass is the lap's time, times the new apoapsis's height above the top of the
+  air, over how far the apoapsis fell. It's endless if the apoapsis didn't fall.
+- The walk-out begins at the first apoapsis where the lifetime is under the minimum and the craft
+  hasn't reached its target, and lasts until the campaign ends. Equal to the minimum isn't under it.
+- From that apoapsis on, a burn lifts the periapsis by the largest of nothing, the band's usual
+  correction, and half the scale height times ln(minimum / lifetime). `max_correction_km` and the top
+  of the air limit it, and the last burn still goes to the top of the air.
+- A short lifetime is no ending and no failure. The walk-out's time and fuel count like any other.
+- With a minimum, the report gives each band's mean days of walk-out, counting 0 for a campaign that
+  never began one, and its shortest lifetime after any pass, the last included. Both cover only
+  finished campaigns. The recommendation's last line gives the minimum, and says "hours" even for 1.
+- "No lower than" also leaves the minimum lifetime. A row ends with `walk-out` where that raises the
+  printed number, and "no higher than" is `-` where it would be printed as the lower of the two.
