@@ -6,7 +6,7 @@ const band = Band { low: 0.1, high: 0.4 }.aim()  // Its middle is 0.2.
 fn fresh() -> Campaign { Campaign.new(samples.orbiter(), 1, 0) }
 
 fn departure(apoapsis: F32, heating: F32) -> Departure {
-  Departure { orbit: Orbit { periapsis: 105.0, apoapsis }, heating, seconds: 7000.0 }
+  Departure { orbit: Orbit { periapsis: 105.0, apoapsis }, fall: 10.0, heating, seconds: 7000.0 }
 }
 
 fn after(campaign: Campaign, apoapsis: F32, heating: F32) -> Campaign {

@@ -82,7 +82,13 @@ pub fn fly(approach: Approach, layer: Layer) -> Departure {
     is_inside = steps_left >= 1.0 and layer.lets_out(it.orbit())
   }
 
-  Departure { orbit: it.orbit(), heating: it.peak_heating(), seconds: it.lap_seconds(it.orbit()) }
+  orbit = it.orbit()
+  Departure {
+    orbit,
+    fall: it.drops().1,
+    heating: it.peak_heating(),
+    seconds: it.lap_seconds(orbit),
+  }
 }
 
 fn Pass.turn(edit self, by_sine: F32, by_versine: F32) {
@@ -165,14 +171,16 @@ fn Pass.peak_heating(self) -> F32 {
 }
 
 fn Pass.orbit(self) -> Orbit {
+  (sink, fall) = @drops()
+  Orbit { periapsis: @periapsis - sink, apoapsis: @apoapsis - fall }
+}
+
+fn Pass.drops(self) -> (F32, F32) {
   (a, b) = (@a(), @sine_kicks)
   (low, high) = (mars_radius + @periapsis, mars_radius + @apoapsis)
   low_change = @versine_kicks + ((a * a + b * b).sqrt() - a)
   high_change = 2.0 * @kicks - low_change
-  Orbit {
-    periapsis: @periapsis - low * low_change / (1.0 + low_change),
-    apoapsis: @apoapsis - high * high_change / (low / high + high_change),
-  }
+  (low * low_change / (1.0 + low_change), high * high_change / (low / high + high_change))
 }
 
 fn Pass.lap_seconds(self, after: Orbit) -> F32 {

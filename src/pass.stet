@@ -41,6 +41,7 @@ pub data Approach {
 // After a crash, the numbers mean nothing.
 pub data Departure {
   orbit: Orbit,
+  fall: F32,     // of the apoapsis, in km. Subtracting two apoapses would lose a small one.
   heating: F32,  // the pass's peak, in W/cm²
   seconds: F32,  // from the apoapsis before the pass to the one after it
 }
@@ -49,6 +50,12 @@ pub data Departure {
 // enough to overflow an F32 leaves NaNs, and stops any craft, so those count too.
 pub inline fn Layer.lets_out(self, orbit: Orbit) -> Bool {
   (orbit.periapsis > 0.0) & (orbit.apoapsis >= @top)
+}
+
+// Returns how many seconds the orbit would take to sink into the air, if every lap were like this.
+pub inline fn Layer.lifetime_after(self, flown: Departure) -> F32 {
+  seconds = flown.seconds * (flown.orbit.apoapsis - @top) / flown.fall
+  if flown.fall > 0.0 { seconds } else { F32.infinity() }
 }
 
 // An Approach in each lane.
@@ -68,11 +75,11 @@ inline fn Approaches.orbit(self, lane: Lane) -> Orbit {
 }
 
 // A Departure in each lane.
-pub type Departures { periapsis: Row, apoapsis: Row, heating: Row, seconds: Row }
+pub type Departures { periapsis: Row, apoapsis: Row, fall: Row, heating: Row, seconds: Row }
 
 pub inline fn Departures.get(self, lane: Lane) -> Departure {
   orbit = Orbit { periapsis: @periapsis.at[lane], apoapsis: @apoapsis.at[lane] }
-  Departure { orbit, heating: @heating.at[lane], seconds: @seconds.at[lane] }
+  Departure { orbit, fall: @fall.at[lane], heating: @heating.at[lane], seconds: @seconds.at[lane] }
 }
 
 pub simd fn fly(approaches: Approaches, layer: Layer) -> Departures {
@@ -92,7 +99,8 @@ pub simd fn fly(approaches: Approaches, layer: Layer) -> Departures {
     passes.turn(shift, 0.5 * shift * shift)
     passes.take_step(share * passes.step_drag, zeros.is_below(share))
 
-    (periapsis, apoapsis) = passes.ends(approaches)
+    (sink, fall) = passes.drops(approaches)
+    (periapsis, apoapsis) = (approaches.periapsis - sink, approaches.apoapsis - fall)
     is_inside = is_inside.both(Mask.by(lane => {
       orbit = Orbit { periapsis: periapsis.at[lane], apoapsis: apoapsis.at[lane] }
       (steps_left.at[lane] >= 1.0) & layer.lets_out(orbit)
@@ -100,7 +108,7 @@ pub simd fn fly(approaches: Approaches, layer: Layer) -> Departures {
 
     if not is_inside.has_any() {
       seconds = passes.lap_seconds(approaches, periapsis, apoapsis)
-      return Departures { periapsis, apoapsis, heating: passes.peak_heating(), seconds }
+      return Departures { periapsis, apoapsis, fall, heating: passes.peak_heating(), seconds }
     }
   }
 }
@@ -258,16 +266,13 @@ inline fn Passes.peak_heating(self) -> Row {
   peak * (1.0 + is_first.choose(0.5 * fall, between))
 }
 
-// Returns the periapsis and the apoapsis, where u is w ± hypot(a, b).
-inline fn Passes.ends(self, planned: Approaches) -> (Row, Row) {
+// Returns how far the periapsis and the apoapsis have dropped. They're where u is w ± hypot(a, b).
+inline fn Passes.drops(self, planned: Approaches) -> (Row, Row) {
   (a, b) = (@a(), @sine_kicks)
   (low, high) = (Row(mars_radius) + planned.periapsis, Row(mars_radius) + planned.apoapsis)
   low_change = @versine_kicks + ((a * a + b * b).sqrt() - a)
   high_change = 2.0 * @kicks - low_change
-  (
-    planned.periapsis - low * low_change / (1.0 + low_change),
-    planned.apoapsis - high * high_change / (low / high + high_change),
-  )
+  (low * low_change / (1.0 + low_change), high * high_change / (low / high + high_change))
 }
 
 // The craft coasts down the old orbit to the planned periapsis, and on from there along the new

@@ -126,6 +126,19 @@ test "a pass at the very top of the air changes nothing" {
   expect fly_alone(lap).orbit == approach_of(lap).orbit
 }
 
+test "the lifetime is endless after a pass that the apoapsis doesn't fall in" {
+  lap = Lap { ..usual, periapsis: 200.0, apoapsis: each(200.001, 35000.0) }
+  expect layer_of(lap).lifetime_after(fly_alone(lap)) == F32.infinity()
+}
+
+// In the last, the apoapsis falls by less than an F32 can show of it.
+test "the lifetime agrees with the plain integrator's, however little the apoapsis falls" {
+  (apoapsis, density) = each((35000.0, 3e-8), (450.0, 3e-8), (201.0, 1e-12), (200.015625, 1e-15))
+  lap = Lap { ..usual, apoapsis, density }
+  hours = plain.lifetime(lap, plain.fly(lap) else panic("it doesn't crash"))
+  expect (F64(layer_of(lap).lifetime_after(fly_alone(lap))) / 3600.0).is_near(hours, 1e-3 * hours)
+}
+
 test "air that overflows an F32 is a crash" {
   lap = Lap { ..usual, density: each(1.0, 1e20, 1e38, 1e100) }
   expect not layer_of(lap).lets_out(fly_alone(lap).orbit)

@@ -89,6 +89,12 @@ pub fn fly(lap: Lap) -> Flown? {
   }
 }
 
+// Returns the orbit's lifetime after a lap, in hours.
+pub fn lifetime(lap: Lap, flown: Flown) -> F64 {
+  if flown.apoapsis >= lap.apoapsis { return F64.infinity() }
+  flown.seconds / 3600.0 * (flown.apoapsis - lap.top) / (lap.apoapsis - flown.apoapsis)
+}
+
 // A craft that only touches the top of the air isn't slowed, but is heated for an instant that
 // steps would miss.
 fn graze(lap: Lap) -> Flown {

@@ -31,8 +31,10 @@ pub fn misfit(lap: Lap, fast: Departure) -> Text? {
 
   // On the very brink of a crash, either answer is within the tolerance.
   thick = try plain.fly(Lap { ..lap, density: lap.density * 1.003 })
+  meters = 0.001 + 2e-7 * lap.apoapsis
   agrees = gets_out
-    and is_between(fast.orbit.apoapsis, thin.apoapsis, thick.apoapsis, 0.001 + 2e-7 * lap.apoapsis)
+    and is_between(fast.orbit.apoapsis, thin.apoapsis, thick.apoapsis, meters)
+    and is_between(fast.fall, lap.apoapsis - thin.apoapsis, lap.apoapsis - thick.apoapsis, meters)
     and is_between(fast.orbit.periapsis, thin.periapsis, thick.periapsis, 0.001)
     and is_between(fast.heating, thin.heating, thick.heating, 0.002 * thin.heating)
     and is_between(fast.seconds, thin.seconds, thick.seconds, 0.005 * thin.seconds)
