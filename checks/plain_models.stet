@@ -5,7 +5,7 @@ import parallel
 import random
 import /src/bands { Band }
 import /src/fleet
-import /src/mission { Mission }
+import /src/mission { Mission, Plan }
 import /src/pass { Approach, Approaches, Departure }
 import /src/row { lanes }
 import /test/support/plain { Lap }
@@ -84,16 +84,27 @@ fn sweep(seed: Int) {
   })
 }
 
-fn compare_campaigns(mission: Mission, count: Size, time_share: F64 = 1e-4) {
+fn compare_campaigns(
+  mission: Mission,
+  count: Size,
+  time_share: F64 = 1e-4,
+  target_room: F32 = 0.0,
+) {
   band = Band { low: 0.12, high: 0.3 }
   outcomes = fleet.fly(mission, band, 7, 0, count)
   parallel.each_index(count, number => {
     outcome = outcomes[number]
-    (ending, seconds, fuel_used) = plain_campaign.fly(mission, band, 7, number)
-    is_close = F64(outcome.seconds).is_near(seconds, time_share * seconds)
-      and F64(outcome.fuel_used).is_near(fuel_used, 1e-3 * fuel_used)
-    if outcome.ending != ending or (ending == :finished and not is_close) {
-      fail error.other("{outcome} should be {(ending, seconds, fuel_used)}, in {mission}")
+    ended = plain_campaign.fly(mission, band, 7, number)
+    if ended.agrees_with(outcome, mission, time_share) { return }
+
+    plan = Plan {
+      ..mission.plan,
+      target_apoapsis_km: mission.plan.target_apoapsis_km - target_room,
+    }
+
+    lower = plain_campaign.fly(Mission { ..mission, plan }, band, 7, number)
+    if not lower.agrees_with(outcome, mission, time_share) {
+      fail error.other("{outcome} should be {ended}, in {mission}")
     }
   })
 }
@@ -105,6 +116,15 @@ fn main() {
   compare_campaigns(samples.tight_mission(), 3 * lanes)
   compare_campaigns(samples.low_top(), 3 * lanes)
   compare_campaigns(samples.orbiter(), 12)
+
+  // With a minimum, some of these never walk out, and some run out of time or reach the air's top.
+  compare_campaigns(samples.with_minimum(samples.tight_mission(), 8.0), 3 * lanes)
+  compare_campaigns(samples.with_minimum(samples.low_top(), 48.0), 3 * lanes)
+  compare_campaigns(samples.with_minimum(samples.orbiter(), 200.0), 12)
+
+  // Campaign 63 ends a lap 1 m above the target, where the plain model is just below it.
+  low = samples.with_minimum(samples.short_mission([("450", "300")]), 48.0)
+  compare_campaigns(low, 3 * lanes, target_room: 0.002)
 
   // This craft brakes in a few hard passes, and often crashes. Their times are only good to 0.5%.
   hard = samples.short_mission([(`"area_m2": 25`, `"area_m2": 250`)])

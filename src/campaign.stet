@@ -12,6 +12,11 @@ pub const standard_gravity: F32 = 0.00980665  // km/s²
 // One pass's heating is partly chance, so a correction only goes this far toward the band's middle.
 pub const correction_gain: F32 = 0.5
 
+// Likewise, a walk-out's burn only goes this far toward the minimum lifetime.
+const walk_out_gain: F32 = 0.5
+
+pub const endless: F32 = F32.infinity()
+
 pub type Ending = finished | overheated | out_of_fuel | crashed | out_of_time
 
 // An `Ending?` as a number, since a loop that holds a variant isn't vectorized.
@@ -34,9 +39,15 @@ pub data Campaign {
   seconds: F32 = 0.0,
   fuel_used: F32 = 0.0,  // kg
   status: Status = flying,
+
+  // These are in seconds, and stay endless in a mission with no walk-out.
+  walk_out_start: F32 = endless,  // It's endless until the walk-out has begun.
+  least_lifetime: F32 = endless,
 }
 
 pub fn Campaign.ending(self) -> Ending? { ending_of(@status) }
+
+pub inline fn Campaign.is_walking_out(self) -> Bool { @walk_out_start < endless }
 
 pub fn Campaign.new(mission: Mission, seed: Int, number: Int) -> Campaign {
   plan = mission.plan
@@ -63,7 +74,7 @@ pub inline fn Campaign.after_lap(self, flown: Departure, mission: Mission, aim: 
 
   // The ending is the first of README.md's five that applies, and if none does, it flies on.
   claim if @ending() is none {
-    result.ending() == first_ending(self, flown, mission, next_periapsis(flown, mission, aim))
+    result.ending() == first_ending(self, flown, mission, @next_periapsis(flown, mission, aim))
   }
 
   // A pass that brings the craft down is a crash, whatever else went wrong, and no other pass is.
@@ -92,11 +103,17 @@ pub inline fn Campaign.after_lap(self, flown: Departure, mission: Mission, aim: 
 
   seconds = @seconds + flown.seconds
   has_arrived = flown.orbit.apoapsis <= mission.plan.target_apoapsis_km
-  periapsis = next_periapsis(flown, mission, aim)
+  periapsis = @next_periapsis(flown, mission, aim)
   fuel_used = @fuel_used + @fuel_for(flown.orbit.burn_to(periapsis), mission)
 
   orbit = Orbit { periapsis, apoapsis: flown.orbit.apoapsis }
   weather = @weather.next(mission.air)
+
+  lifetime = lifetime_after(flown, mission)
+  is_short = lifetime < mission.plan.min_lifetime_seconds()
+  begins_walk_out = is_short & (not has_arrived) & (not @is_walking_out())
+  walk_out_start = if begins_walk_out { seconds } else { @walk_out_start }
+  least_lifetime = if lifetime < @least_lifetime { lifetime } else { @least_lifetime }
 
   // Each of these outranks the ones above it.
   var status = if has_arrived { Ending.finished.status() } else { flying }
@@ -113,7 +130,7 @@ pub inline fn Campaign.after_lap(self, flown: Departure, mission: Mission, aim: 
 
   went_well = (status == flying) | (status == Ending.finished.status())
   next = if went_well {
-    Campaign { orbit, weather, seconds, fuel_used, status }
+    Campaign { orbit, weather, seconds, fuel_used, status, walk_out_start, least_lifetime }
   } else {
     Campaign { ..self, status }
   }
@@ -139,13 +156,26 @@ spec fn first_ending(
   none
 }
 
+// A mission with no walk-out has no use for the lifetime.
+inline fn lifetime_after(flown: Departure, mission: Mission) -> F32 {
+  if mission.plan.has_walk_out() { layer_of(mission).lifetime_after(flown) } else { endless }
+}
+
 // Returns where the burn after a pass puts the periapsis. It's the top of the air if the craft has
 // arrived. Otherwise it's higher after a pass that was too hot for the band, lower after one that
-// was too cool, and else where it is.
-inline fn next_periapsis(flown: Departure, mission: Mission, aim: Aim) -> F32 {
-  limit = mission.plan.max_correction_km
-  wanted = correction_gain * mission.air.scale_height_km * (flown.heating / aim.middle).ln()
-  lift = if aim.has(flown.heating) { 0.0 } else { min(max(wanted, -limit), limit) }
+// was too cool, and else where it is. In a walk-out it's never lower, and a short lifetime lifts
+// it.
+inline fn Campaign.next_periapsis(self, flown: Departure, mission: Mission, aim: Aim) -> F32 {
+  (limit, scale_height) = (mission.plan.max_correction_km, mission.air.scale_height_km)
+  wanted = correction_gain * scale_height * (flown.heating / aim.middle).ln()
+  var lift = if aim.has(flown.heating) { 0.0 } else { min(max(wanted, -limit), limit) }
+
+  if mission.plan.has_walk_out() {
+    (lifetime, minimum) = (lifetime_after(flown, mission), mission.plan.min_lifetime_seconds())
+    easing = min(walk_out_gain * scale_height * (minimum / lifetime).ln(), limit)
+    if @is_walking_out() | (lifetime < minimum) { lift = max(max(lift, easing), 0.0) }
+  }
+
   corrected = min(flown.orbit.periapsis + lift, mission.air.top_km)
   has_arrived = flown.orbit.apoapsis <= mission.plan.target_apoapsis_km
   if has_arrived { mission.air.top_km } else { corrected }

@@ -71,3 +71,55 @@ test "a craft that has burned fuel is lighter, and brakes harder" {
   expect Campaign { ..fresh(), fuel_used: 20.0 }.approach(samples.orbiter()).drag
     .is_near(0.028061, 1e-6)
 }
+
+// Flies a lap of an hour that leaves this many hours of lifetime, where the minimum is 48.
+fn after_leaving(campaign: Campaign, hours: F32, heating: F32, apoapsis: F32 = 968.0) -> Campaign {
+  fall = (apoapsis - 200.0) / hours
+  flown = Departure { ..departure(apoapsis, heating), fall, seconds: 3600.0 }
+  campaign.after_lap(flown, samples.with_minimum(samples.orbiter(), 48.0), band)
+}
+
+test "the walk-out begins once the lifetime is under the minimum, and not when it's equal" {
+  above = after_leaving(fresh(), each(48.0, 500.0, endless), 0.09)
+  expect not above.is_walking_out() and above.orbit.periapsis < 105.0
+
+  under = after_leaving(above, 47.99, 0.09)
+  expect under.walk_out_start == 7200.0 and under.orbit.periapsis > 105.0
+}
+
+test "a walk-out's burn is the larger of the band's and the lifetime's, but 3 km at most" {
+  (hours, heating, periapsis) = each(
+    (24.0, 0.2, 107.426),
+    (24.0, 0.01, 107.426),
+    (24.0, 0.42, 107.597),
+    (22.0, 0.42, 107.731),
+    (1.0, 0.2, 108.0),
+    (47.0, 0.6, 108.0),
+  )
+  next = after_leaving(fresh(), F32(hours), F32(heating))
+  expect next.ending() is none and next.orbit.periapsis.is_near(F32(periapsis), 0.001)
+}
+
+test "the walk-out lasts when the lifetime recovers, so a cool pass needs no burn" {
+  begun = after_leaving(fresh(), 24.0, 0.2)
+  next = after_leaving(begun, each(48.0, 500.0, endless), each(0.0, 0.09, 0.2))
+  expect next.orbit.periapsis == 105.0 and next.fuel_used == begun.fuel_used
+  expect next.walk_out_start == 3600.0 and next.least_lifetime == 24.0 * 3600.0
+  expect after_leaving(begun, 12.0, 0.2).walk_out_start == 3600.0
+  expect after_leaving(begun, 500.0, 0.42).orbit.periapsis.is_near(107.597, 0.001)
+}
+
+test "a short lifetime on arriving counts as the least, but begins no walk-out" {
+  done = after_leaving(fresh(), 2.0, 0.2, apoapsis: 450.0)
+  expect done.ending() == :finished and done.orbit.periapsis == 200.0
+  expect not done.is_walking_out() and done.least_lifetime == 7200.0
+}
+
+test "a walk-out's burn needs fuel, and stops at the top of the air" {
+  expect after_leaving(Campaign { ..fresh(), fuel_used: 25.0 }, 24.0, 0.2).ending() == :out_of_fuel
+
+  orbit = Orbit { periapsis: 199.0, apoapsis: 9000.0 }
+  flown = Departure { ..departure(9000.0, 0.2), orbit, fall: 5000.0 }
+  mission = samples.with_minimum(samples.orbiter(), 48.0)
+  expect fresh().after_lap(flown, mission, band).orbit.periapsis == 200.0
+}

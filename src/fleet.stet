@@ -1,16 +1,30 @@
 // Flies many campaigns side by side, one in each SIMD lane.
+import cpu/simd512
 import ./air { Weather }
 import ./bands { Aim, Band }
-import ./campaign { Campaign, Ending, Status, ending_of, flying, layer_of }
+import ./campaign { Campaign, Ending, Status, ending_of, endless, flying, layer_of }
 import ./mission { Mission }
 import ./orbit { Orbit }
-import ./pass { Approaches }
+import ./pass { Approaches, Departures }
 import ./row { Lane, Row, lanes, zeros }
 
 pub data Entry { band: Band, number: Size }
 
 // How a campaign ended. For one that failed, the time and the fuel leave out its last lap.
-pub data Outcome { number: Int, ending: Ending, seconds: F32, fuel_used: F32 }
+pub data Outcome {
+  number: Int,
+  ending: Ending,
+  seconds: F32,
+  fuel_used: F32,
+  walk_out_seconds: F32 = 0.0,
+  least_lifetime: F32 = endless,  // in seconds, if the mission has a walk-out
+}
+
+fn Outcome.of(number: Int, ending: Ending, ended: Campaign) -> Outcome {
+  Campaign { seconds, fuel_used, walk_out_start, least_lifetime, .. } = ended
+  walk_out_seconds = if ended.is_walking_out() { seconds - walk_out_start } else { 0.0 }
+  Outcome { number, ending, seconds, fuel_used, walk_out_seconds, least_lifetime }
+}
 
 pub spec fn Outcome.keeps_limits(self, mission: Mission) -> Bool {
   @fuel_used <= mission.craft.fuel_kg
@@ -31,6 +45,8 @@ type Fleet {
   seconds: Row = zeros,
   fuel_used: Row = zeros,
   status: [Status; lanes] = [flying; lanes],
+  walk_out_start: Row = Row(endless),
+  least_lifetime: Row = Row(endless),
   low: Row = zeros,
   middle: Row = zeros,
   high: Row = zeros,
@@ -48,6 +64,8 @@ inline fn Fleet.get(self, lane: Lane) -> Campaign {
     seconds: @seconds.at[lane],
     fuel_used: @fuel_used.at[lane],
     status: @status[lane],
+    walk_out_start: @walk_out_start.at[lane],
+    least_lifetime: @least_lifetime.at[lane],
   }
 }
 
@@ -61,6 +79,8 @@ inline fn Fleet.set(edit self, lane: Lane, value: Campaign) {
   @seconds.at[lane] = value.seconds
   @fuel_used.at[lane] = value.fuel_used
   @status[lane] = value.status
+  @walk_out_start.at[lane] = value.walk_out_start
+  @least_lifetime.at[lane] = value.least_lifetime
 }
 
 fn Fleet.set_aim(edit self, lane: Lane, aim: Aim) {
@@ -83,7 +103,15 @@ simd fn Fleet.fly_lap(edit self, mission: Mission) {
     if (old self).get(lane).ending() is not none { identical(@get(lane), (old self).get(lane)) }
   }
 
+  simd512.enable()
   flown = pass.fly(Approaches.by(lane => @get(lane).approach(mission)), layer_of(mission))
+
+  // This gives each kind of mission its own copy of the loop. Vectors work out both sides of an
+  // `if` inside one, so a mission with no walk-out would pay for it.
+  if mission.plan.has_walk_out() { @end_lap(flown, mission) } else { @end_lap(flown, mission) }
+}
+
+inline fn Fleet.end_lap(edit self, flown: Departures, mission: Mission) {
   for lane in 0..lanes {
     aim = Aim { low: @low.at[lane], middle: @middle.at[lane], high: @high.at[lane] }
     @set(lane, @get(lane).after_lap(flown.get(lane), mission, aim))
@@ -117,8 +145,7 @@ pub fn fly_each(mission: Mission, seed: Int, entries: [Entry]) -> List<Outcome> 
 
       ending = ending_of(fleet.status[lane]) else continue
       if positions[lane] is some(at) {
-        Campaign { seconds, fuel_used, .. } = fleet.get(lane)
-        outcomes[at] = Outcome { number: entries[at].number, ending, seconds, fuel_used }
+        outcomes[at] = Outcome.of(entries[at].number, ending, fleet.get(lane))
         positions[lane] = none
       }
 

@@ -47,21 +47,34 @@ test "whole campaigns agree with a plain model" {
   set_time_limit(120s)
   (given, count) = each((tight_mission(), 24), (samples.orbiter(), 1), (samples.low_top(), 12))
   for outcome in fly(given, band, 7, 0, count) {
-    (ending, seconds, fuel_used) = plain_campaign.fly(given, band, 7, outcome.number)
-    expect outcome.ending == ending
-    if ending == :finished {
-      expect F64(outcome.seconds).is_near(seconds, 1e-4 * seconds)
-      expect F64(outcome.fuel_used).is_near(fuel_used, 1e-3 * fuel_used)
-    }
+    expect plain_campaign.fly(given, band, 7, outcome.number).agrees_with(outcome, given)
   }
 }
 
-test "any craft in any air comes to an ending" (craft: Craft, air: Air, seed: Int) {
+test "so do campaigns that walk out" {
+  set_time_limit(120s)
+  given = samples.with_minimum(short_mission([("450", "300")]), each(6.0, 48.0))
+  outcomes = fly(given, band, 7, 0, 8)
+  expect outcomes.any(it => it.ending == :finished and it.walk_out_seconds > 0.0)
+  for outcome in outcomes {
+    expect plain_campaign.fly(given, band, 7, outcome.number).agrees_with(outcome, given)
+  }
+}
+
+test "a campaign doesn't inherit the walk-out of the one that had its lane" {
+  given = samples.with_minimum(short_mission([]), 8.0)
+  crowd = fly(given, band, 7, 0, 2 * lanes + 3)
+  for outcome in crowd { expect fly(given, band, 7, outcome.number, 1) == [outcome] }
+  expect crowd.any(it => it.walk_out_seconds > 0.0) and crowd.any(it => it.walk_out_seconds == 0.0)
+}
+
+test "any craft in any air comes to an ending" (craft: Craft, air: Air, seed: Int, hours: u8) {
   plan = Plan {
     start_periapsis_km: 0.6 * air.top_km,
     start_apoapsis_km: 1500.0,
     target_apoapsis_km: 1400.0,
     max_weeks: 0.5,
+    min_lifetime_hours: each(0.0, 3.9 * F64(hours)),
   }
 
   outcomes = fly(Mission { craft, air, plan }, band, seed, 0, 3)

@@ -12,6 +12,9 @@ type Impulse = F32 where 10.0 <= it <= 100_000.0, "must be 10 to 100,000 s"
 type Weeks = F32 where 0.0 < it <= 1000.0, "must be more than 0, and at most 1,000"
 type Correction = F32 where 0.0 <= it <= 100.0, "must be 0 to 100 km"
 
+// The report repeats this number, so it keeps more digits than an F32 would.
+type Hours = F64 where 0.0 <= it <= 1000.0, "must be 0 to 1,000 hours"
+
 pub data Craft {
   mass_kg: Mass,  // at the start, with its fuel
   area_m2: Area,
@@ -27,7 +30,11 @@ pub data Plan {
   target_apoapsis_km: Altitude,
   max_weeks: Weeks,
   max_correction_km: Correction = 3.0,  // the farthest that one burn moves the periapsis
+  min_lifetime_hours: Hours = 0.0,      // An orbit with less begins the walk-out.
 } where target_apoapsis_km < start_apoapsis_km, "target_apoapsis_km must be below start_apoapsis_km"
+
+pub inline fn Plan.has_walk_out(self) -> Bool { @min_lifetime_hours > 0.0 }
+pub inline fn Plan.min_lifetime_seconds(self) -> F32 { F32(3600.0 * @min_lifetime_hours) }
 
 pub data Mission { craft: Craft, air: Air, plan: Plan }
   where 0.0 < plan.start_periapsis_km < air.top_km,

@@ -12,6 +12,14 @@ test "the example is read, with its defaults" {
   expect example.craft.specific_impulse_s == 220.0
   expect example.air.top_km == 200.0
   expect example.plan.max_correction_km == 3.0
+  expect example.plan.min_lifetime_hours == 0.0
+}
+
+test "the minimum lifetime is 0 to 1,000 hours" {
+  (good, bad) = (each("0", "0.5", "1000"), each("-1", "-1e-60", "1000.00001", `"NaN"`))
+  expect complaint(`"max_weeks"`, `"min_lifetime_hours": ` + good + `, "max_weeks"`) == "accepted"
+  expect complaint(`"max_weeks"`, `"min_lifetime_hours": ` + bad + `, "max_weeks"`)
+    == `"plan.min_lifetime_hours": must be 0 to 1,000 hours`
 }
 
 test "a bad number is refused by its name" {

@@ -70,7 +70,7 @@ pub type Course {
   bias: F32,  // an error in ln of the drag that may be the same at each pass
 }
 
-// Returns none if the bounds wouldn't hold.
+// Returns none if the bounds wouldn't hold, or for a walk-out, which an estimate doesn't fly.
 pub fn Course.of(mission: Mission, band: Band) -> Course? {
   claim if result is some(course) {
     course.max_fuel == mission.craft.fuel_kg
@@ -91,6 +91,7 @@ pub fn Course.of(mission: Mission, band: Band) -> Course? {
     and max(air.pass_scatter, air.campaign_scatter) <= 1.0
     and 3.0 * craft.fuel_kg <= 2.0 * craft.mass_kg
     and band.middle() < craft.heating_limit_w_cm2
+    and not plan.has_walk_out()
   if not is_covered { return none }
 
   drag = 1000.0 * F64(craft.drag_coefficient) * craft.area_m2 / craft.mass_kg

@@ -96,6 +96,11 @@ test "air that doesn't scatter isn't estimated, since its roundings wouldn't be 
   expect Course.of(Mission { ..given, air }, Band { low: 0.1, high: 0.4 }) is none
 }
 
+test "a mission with a walk-out isn't estimated" {
+  given = samples.with_minimum(samples.orbiter(), each(1e-60, 48.0))
+  expect Course.of(given, Band { low: 0.1, high: 0.4 }) is none
+}
+
 test "the quick exponential is close to the library's" {
   for i in -2000..=2000 {
     exponent = F32(i) / 100.0

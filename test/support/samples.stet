@@ -42,6 +42,10 @@ pub fn low_top() -> Mission {
   ])
 }
 
+pub fn with_minimum(given: Mission, hours: F64) -> Mission {
+  Mission { ..given, plan: Plan { ..given.plan, min_lifetime_hours: hours } }
+}
+
 // Draws a number from a range, evenly in the logarithm.
 pub fn between(edit rng: Rng, low: F64, high: F64) -> F32 {
   F32(low * (high / low).pow(rng.float()))
