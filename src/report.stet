@@ -4,7 +4,7 @@ import ./bands { Band }
 import ./campaign { Ending }
 import ./choice { Percent }
 import ./dip
-import ./mission { Mission }
+import ./mission { Mission, Plan }
 import ./trial { Tally, Trial }
 
 // `best` is the position of the trial to recommend.
@@ -12,45 +12,78 @@ pub fn text(mission: Mission, trials: [Trial], best: Size?, allowed: Percent) ->
   // The advice and the altitudes are for that trial's band, and there are none without one.
   claim before recommendation(advised, _, _) { best is some(at) and identical(advised, trials[at]) }
   claim before corridor(_, band) { best is some(at) and identical(band, trials[at].band) }
-  claim before comparison(shown, marked, judged_by) {
+  claim before comparison(shown, marked, judged_by, _) {
     identical(shown, trials) and marked == best and judged_by == allowed
   }
 
   limit = "{allowed.text().without_trailing_zeros()}%"
-  rows = comparison(trials, best, allowed)
-  table = unicode.format_table(headings + rows, [Align.left][..] + List.filled(9, Align.right))
+  has_walk_out = mission.plan.has_walk_out()
+  rows = comparison(trials, best, allowed, has_walk_out)
+  aligns = [Align.left][..] + List.filled(columns(has_walk_out) - 1, Align.right)
+  table = unicode.format_table(headings(has_walk_out) + rows, aligns)
   chosen = trials[best else return "{table}\n{refusal(trials, limit)}"]
-  "{table}\n{recommendation(chosen, allowed, limit)}\n{corridor(mission, chosen.band)}"
+  advice = recommendation(chosen, allowed, limit) + walk_out_advice(mission.plan)
+  "{table}\n{advice}\n{corridor(mission, chosen.band)}"
 }
 
-const headings: List<List<Text>> = [
-  ["band", "weeks", "weeks", "fuel kg", "fuel kg", "", "over-", "out of", "", "out of"],
-  ["W/cm²", "mean", "worst", "mean", "worst", "finished", "heated", "fuel", "crashed", "time"],
-]
+// Returns how many of the table's columns have headings.
+fn columns(has_walk_out: Bool) -> Int {
+  if has_walk_out { 12 } else { 10 }
+}
 
-// Returns a row of cells for each trial. The marks come after the ten that have headings.
-fn comparison(trials: [Trial], best: Size?, allowed: Percent) -> List<List<Text>> {
-  // Each row names its band. Only the chosen one is marked as recommended, and just those that
-  // won't do are marked as too risky.
-  claim result.size == trials.size
-  claim every at, row in result {
-    row.size >= 10
-      and row[0] == "{trials[at].band}"
-      and row[10..].has("recommended") == (best == at)
-      and row[10..].has("too risky") == not choice.will_do(trials[at].tally, allowed)
+fn headings(has_walk_out: Bool) -> List<List<Text>> {
+  var upper: List<Text> = ["band", "weeks", "weeks", "fuel kg", "fuel kg"]
+  var lower: List<Text> = ["W/cm²", "mean", "worst", "mean", "worst"]
+  if has_walk_out {
+    upper.append(["walk-out", "lifetime"])
+    lower.append(["mean days", "worst hours"])
   }
 
-  List.filled_by(trials.size, at => row_of(trials[at], best == at, allowed))
+  upper.append(["", "over-", "out of", "", "out of"])
+  lower.append(["finished", "heated", "fuel", "crashed", "time"])
+  [upper, lower]
 }
 
-fn row_of(trial: Trial, is_best: Bool, allowed: Percent) -> List<Text> {
-  claim result.size >= 10 and result[0] == "{trial.band}"
-  claim result[10..].has("recommended") == is_best
-  claim result[10..].has("too risky") == not choice.will_do(trial.tally, allowed)
+// Returns a row of cells for each trial. The marks come after those that have headings.
+fn comparison(
+  trials: [Trial],
+  best: Size?,
+  allowed: Percent,
+  has_walk_out: Bool,
+) -> List<List<Text>> {
+  // Each row names its band. Only the chosen one is marked as recommended, and just those that
+  // won't do are marked as too risky.
+  spec marks = columns(has_walk_out)
+  claim result.size == trials.size
+  claim every at, row in result {
+    row.size >= marks
+      and row[0] == "{trials[at].band}"
+      and row[marks..].has("recommended") == (best == at)
+      and row[marks..].has("too risky") == not choice.will_do(trials[at].tally, allowed)
+  }
+
+  List.filled_by(trials.size, at => row_of(trials[at], best == at, allowed, has_walk_out))
+}
+
+fn row_of(trial: Trial, is_best: Bool, allowed: Percent, has_walk_out: Bool) -> List<Text> {
+  spec marks = columns(has_walk_out)
+  claim result.size >= marks and result[0] == "{trial.band}"
+  claim result[marks..].has("recommended") == is_best
+  claim result[marks..].has("too risky") == not choice.will_do(trial.tally, allowed)
 
   Trial { band, tally } = trial
+  var numbers: List<F64> = [
+    tally.mean_weeks(),
+    tally.most_weeks,
+    tally.mean_fuel(),
+    tally.most_fuel,
+  ]
+  if has_walk_out {
+    numbers.append([tally.mean_walk_out_days(), tally.least_lifetime_hours])
+  }
+
   var row: List<Text> = ["{band}"]
-  for number in [tally.mean_weeks(), tally.most_weeks, tally.mean_fuel(), tally.most_fuel] {
+  for number in numbers {
     row.push(if tally.finished == 0 { "-" } else { amount(number) })
   }
 
@@ -102,6 +135,12 @@ fn recommendation(chosen: Trial, allowed: Percent, limit: Str) -> Text {
   }
 
   lines
+}
+
+fn walk_out_advice(plan: Plan) -> Text {
+  if not plan.has_walk_out() { return "" }
+  hours = plan.min_lifetime_hours.without_exponent()
+  "Once the lifetime is under {hours} hours, only raise the periapsis.\n"
 }
 
 // People fly these numbers as they're printed. So each altitude is for the rounded apoapsis, is

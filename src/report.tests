@@ -2,9 +2,10 @@ import random
 import /test/support/plain
 import /test/support/samples
 
-fn report_on(tally: Tally, allowed: Percent) -> Text {
+fn report_on(tally: Tally, allowed: Percent, min_hours: F64 = 0.0) -> Text {
   trials = [Trial { band: Band { low: 0.1, high: 0.3 }, tally }]
-  text(samples.orbiter(), trials, choice.recommend(trials, allowed), allowed)
+  mission = samples.with_minimum(samples.orbiter(), min_hours)
+  text(mission, trials, choice.recommend(trials, allowed), allowed)
 }
 
 test "each number is in its own column" {
@@ -39,6 +40,37 @@ test "a band that never finished has no weeks or fuel" {
 test "a sample that's too small to be sure of gets a warning" {
   expect report_on(Tally { finished: 100 }, 1).contains("its true share may be up to 2.635%")
   expect not report_on(Tally { finished: 1000 }, 1).contains("Careful")
+}
+
+test "a walk-out's two columns follow the fuel" {
+  tally = Tally {
+    finished: 90,
+    crashed: 10,
+    total_weeks: 1800.0,
+    most_weeks: 25.0,
+    total_fuel: 45.0,
+    most_fuel: 12.0,
+    total_walk_out_days: 22.5,
+    least_lifetime_hours: 31.26,
+  }
+
+  expect report_on(tally, 1.5, 48.0) == """
+    band     weeks  weeks  fuel kg  fuel kg   walk-out     lifetime             over-  out of           out of
+    W/cm²     mean  worst     mean    worst  mean days  worst hours  finished  heated    fuel  crashed    time
+    0.1:0.3   20.0   25.0    0.500     12.0      0.250         31.3    90.00%       0       0   10.00%       0  too risky
+
+    No band is recommended: each failed in more than the allowed 1.5% of its campaigns.
+
+    """
+}
+
+test "the minimum lifetime ends the recommendation, after the warning, as it was given" {
+  (hours, shown) =
+    each((1000.0, "1000"), (36.5, "36.5"), (123.456789, "123.456789"), (1e-7, "0.0000001"))
+  lines = report_on(Tally { finished: 100 }, 1, hours).lines()
+  expect lines[7].starts_with("Careful")
+  expect lines[8] == "Once the lifetime is under {shown} hours, only raise the periapsis."
+  expect lines[9] == ""
 }
 
 // Returns the numbers in each row of the table of altitudes, as someone would read them.

@@ -22,6 +22,8 @@ pub data Tally {
   most_weeks: F64 = 0.0,
   total_fuel: F64 = 0.0,
   most_fuel: F64 = 0.0,
+  total_walk_out_days: F64 = 0.0,
+  least_lifetime_hours: F64 = F64.infinity(),
 }
 
 pub fn Tally.count(self, ending: Ending) -> Size {
@@ -40,6 +42,7 @@ pub fn Tally.flown(self) -> Int { @finished + @failed() }
 // The means are NaN if no campaign finished.
 pub fn Tally.mean_weeks(self) -> F64 { @total_weeks / F64(@finished) }
 pub fn Tally.mean_fuel(self) -> F64 { @total_fuel / F64(@finished) }
+pub fn Tally.mean_walk_out_days(self) -> F64 { @total_walk_out_days / F64(@finished) }
 
 pub fn Tally.add(edit self, outcome: Outcome) {
   // A campaign is counted once, under its own ending and no other.
@@ -55,6 +58,8 @@ pub fn Tally.add(edit self, outcome: Outcome) {
       @most_weeks = max(@most_weeks, weeks)
       @total_fuel += fuel
       @most_fuel = max(@most_fuel, fuel)
+      @total_walk_out_days += F64(outcome.walk_out_seconds) / 86_400.0
+      @least_lifetime_hours = min(@least_lifetime_hours, F64(outcome.least_lifetime) / 3600.0)
     }
     :overheated => @overheated += 1
     :out_of_fuel => @out_of_fuel += 1
@@ -77,6 +82,8 @@ pub fn Tally.join(edit self, other: Tally) {
   @most_weeks = max(@most_weeks, other.most_weeks)
   @total_fuel += other.total_fuel
   @most_fuel = max(@most_fuel, other.most_fuel)
+  @total_walk_out_days += other.total_walk_out_days
+  @least_lifetime_hours = min(@least_lifetime_hours, other.least_lifetime_hours)
 }
 
 // A tally, and for proofs, the numbers of the campaigns that are in it.
