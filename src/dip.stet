@@ -6,13 +6,14 @@ import ./mission { Mission }
 import ./orbit { Orbit }
 import ./pass { Approaches }
 
-// Returns the lowest periapsis at which a pass through the median air neither crashes nor goes over
-// this heating. It's the top of the air if every pass would.
-pub fn lowest(heating: F32, apoapsis: F32, mission: Mission) -> F32 {
+// Returns the lowest periapsis at which a pass through the median air doesn't crash, go over this
+// heating or leave fewer seconds of lifetime than this. It's the top of the air if every pass
+// would.
+pub fn lowest(heating: F32, apoapsis: F32, mission: Mission, lifetime: F32 = 0.0) -> F32 {
   var low: F32 = 0.0, high: F32 = mission.air.top_km
   for _ in 0..20 {
     periapsis = 0.5 * (low + high)
-    if stays_under(heating, Orbit { periapsis, apoapsis }, mission) {
+    if is_gentle(heating, lifetime, Orbit { periapsis, apoapsis }, mission) {
       high = periapsis
     } else {
       low = periapsis
@@ -22,10 +23,12 @@ pub fn lowest(heating: F32, apoapsis: F32, mission: Mission) -> F32 {
   high
 }
 
-fn stays_under(heating: F32, orbit: Orbit, mission: Mission) -> Bool {
+fn is_gentle(heating: F32, lifetime: F32, orbit: Orbit, mission: Mission) -> Bool {
   median = Weather { key: 0, counter: 0, bias: 0.0, scatter: 0.0 }
   approach = Campaign { orbit, weather: median }.approach(mission)
   layer = layer_of(mission)
   flown = pass.fly(Approaches.by(_ => approach), layer).get(0)
-  layer.lets_out(flown.orbit) and flown.heating <= heating
+  layer.lets_out(flown.orbit)
+    and flown.heating <= heating
+    and not (layer.lifetime_after(flown) < lifetime)
 }

@@ -147,19 +147,32 @@ fn walk_out_advice(plan: Plan) -> Text {
 // rounded up, and stays under the heating limit even if the band doesn't.
 fn corridor(mission: Mission, band: Band) -> Text {
   (start, target) = (mission.plan.start_apoapsis_km, mission.plan.target_apoapsis_km)
-  (limit, above_the_air) = (mission.craft.heating_limit_w_cm2, mission.air.top_km.floor() + 1.0)
+  above_the_air = mission.air.top_km.floor() + 1.0
   var rows: List<List<Text>> = [["apoapsis", "no higher than", "no lower than", "fails below"]]
   for quarters in 0..=4 {
     apoapsis = max((start * (target / start).pow(F32(quarters) / 4.0)).round(), above_the_air)
-    var row: List<Text> = [apoapsis.to_fixed(0)]
-    for heating in [band.low, band.high, limit] {
-      altitude = F64(dip.lowest(min(heating, limit), apoapsis, mission))
-      row.push(((altitude * 10.0).ceil() / 10.0).to_fixed(1))
-    }
-
-    rows.push(row)
+    rows.push(corridor_row(mission, band, apoapsis))
   }
 
   table = unicode.format_table(rows, List.filled(4, Align.right))
   "How low to dip, in km, if the air is at its median:\n{table}"
 }
+
+fn corridor_row(mission: Mission, band: Band, apoapsis: F32) -> List<Text> {
+  (limit, lifetime) = (mission.craft.heating_limit_w_cm2, mission.plan.min_lifetime_seconds())
+  highest = round_up(dip.lowest(min(band.low, limit), apoapsis, mission))
+  lowest_for_heat = round_up(dip.lowest(min(band.high, limit), apoapsis, mission))
+  lowest = round_up(dip.lowest(min(band.high, limit), apoapsis, mission, lifetime))
+  fails_below = round_up(dip.lowest(limit, apoapsis, mission))
+
+  var row: List<Text> = [
+    apoapsis.to_fixed(0),
+    if highest < lowest { "-" } else { highest.to_fixed(1) },
+    lowest.to_fixed(1),
+    fails_below.to_fixed(1),
+  ]
+  if lowest > lowest_for_heat { row.push("walk-out") }
+  row
+}
+
+fn round_up(altitude: F32) -> F64 { (F64(altitude) * 10.0).ceil() / 10.0 }

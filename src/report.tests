@@ -82,12 +82,22 @@ fn printed_corridor(mission: Mission, band: Band) -> List<List<F64>> {
 
 // Flies the craft through air that's `factor` times the median, by the plain integrator.
 fn plain_pass(mission: Mission, periapsis: F64, apoapsis: F64, factor: F64 = 1.0) -> plain.Flown? {
+  plain.fly(plain_lap(mission, periapsis, apoapsis, factor))
+}
+
+// Returns the hours of lifetime that such a pass leaves, which are 0 after a crash.
+fn plain_lifetime(mission: Mission, periapsis: F64, apoapsis: F64, factor: F64) -> F64 {
+  lap = plain_lap(mission, periapsis, apoapsis, factor)
+  plain.lifetime(lap, plain.fly(lap) else return 0.0)
+}
+
+fn plain_lap(mission: Mission, periapsis: F64, apoapsis: F64, factor: F64) -> plain.Lap {
   Mission { craft, air, .. } = mission
   scale_height = F64(air.scale_height_km)
   median = F64(air.density_kg_m3) * ((F64(air.at_altitude_km) - periapsis) / scale_height).exp()
   drag = 0.5 * F64(craft.drag_coefficient) * F64(craft.area_m2) / F64(craft.mass_kg)
   top = F64(air.top_km)
-  plain.fly(plain.Lap { periapsis, apoapsis, drag, density: factor * median, scale_height, top })
+  plain.Lap { periapsis, apoapsis, drag, density: factor * median, scale_height, top }
 }
 
 test "a band that goes over the limit doesn't let the craft dip to where it overheats" {
@@ -134,6 +144,64 @@ test "each printed altitude is safe to fly, and a tenth of a km lower isn't" (se
       expect lower.heating >= 0.998 * most
     }
   }
+}
+
+fn cell_number(cell: Str) -> F64 { cell.to_float() else panic("it's a number") }
+
+// Holds a row with a minimum lifetime to the same row without one, and to the plain integrator.
+fn expect_lasting_row(mission: Mission, band: Band, hours: F64, at: Int) {
+  before = corridor(mission, band).lines()[2 + at].words().map(word => "{word}")
+  row = corridor(samples.with_minimum(mission, hours), band)
+    .lines()[2 + at]
+    .words()
+    .map(word => "{word}")
+  (apoapsis, lowest, top) = (cell_number(row[0]), cell_number(row[2]), F64(mission.air.top_km))
+  if lowest < top {
+    expect plain_lifetime(mission, lowest, apoapsis, 0.997) >= 0.995 * hours
+    expect plain_pass(mission, lowest, apoapsis, 0.997) is some(flown)
+      and flown.heating <= 1.002 * F64(min(band.high, mission.craft.heating_limit_w_cm2))
+  }
+
+  if lowest <= cell_number(before[2]) {
+    expect row == before
+    return
+  }
+
+  highest = if cell_number(before[1]) < lowest { "-" } else { before[1] }
+  expect row == [before[0], highest, row[2], before[3], "walk-out"]
+  expect plain_lifetime(mission, min(lowest - 0.101, top), apoapsis, 1.003) < 1.005 * hours
+}
+
+// The 0.5% is the integrator's tolerance for a lap's time.
+test "each printed lowest altitude leaves the minimum lifetime, and is raised no further" (
+  seed: Int,
+) {
+  set_time_limit(120s)
+  var rng = random.new(seed)
+  (mission, band) = if rng.below(2) == 0 {
+    samples.any_study(edit rng, 300.0)
+  } else {
+    samples.any_odd_study(edit rng, 300.0)
+  }
+
+  expect_lasting_row(mission, band, samples.between(edit rng, 0.5, 999.0), rng.below(5))
+}
+
+test "so it does from an apoapsis that's barely above the air" {
+  top = `"top_km": ` + each("200", "200.9", "200.99") + `, "scale_height_km"`
+  mission = samples.short_mission([("450", "201"), (`"scale_height_km"`, top)])
+  expect_lasting_row(mission, Band { low: 0.075, high: 0.3 }, each(1.0, 48.0, 1000.0), 4)
+}
+
+test "the highest altitude stays until the lowest is printed above it" {
+  (hours, expected) = each(
+    (1.0, ["450", "106.7", "97.4", "93.0"][..]),
+    (15.3, ["450", "106.7", "106.7", "93.0", "walk-out"][..]),
+    (15.55, ["450", "-", "106.8", "93.0", "walk-out"][..]),
+  )
+  mission = samples.with_minimum(samples.orbiter(), hours)
+  expect corridor_row(mission, Band { low: 0.075, high: 0.3 }, 450.0).join(" ")
+    == expected.join(" ")
 }
 
 expect share(1, 1_000_000) == "<0.01%"
