@@ -81,3 +81,184 @@ test "it exits with 3 if its output is lost" with scenarios {
     expect process.wait_for_exit(1m) == 3
   })
 }
+
+// The plan is JSON without its braces. The air doesn't scatter, so a band's campaigns are all
+// alike.
+fn steady_mission(plan: Str) -> Text {
+  craft = `{"mass_kg": 1000, "area_m2": 25, "heating_limit_w_cm2": 0.6, "fuel_kg": 25}`
+  air = `{"density_kg_m3": 2e-08, "at_altitude_km": 110, "scale_height_km": 7, "pass_scatter": 0}`
+  `{"craft": ` + craft + `, "air": ` + air + `, "plan": {` + plan + "}}"
+}
+
+fn expect_steady_report(plan: Str, bands: Str, stdout: Str, exit_code: u8 = 0) {
+  with_tool(() => {
+    write_file("mission.json", steady_mission(plan))
+    expect run_command("mission.json -n 1000 {bands}") == CommandResult { exit_code, stdout }
+  })
+}
+
+test "a walk-out saves a hot band that would crash on the way to a low orbit" with scenarios {
+  plan = """
+    "start_periapsis_km": 110, "start_apoapsis_km": 2900, "target_apoapsis_km": 300,
+    "max_weeks": 10, "min_lifetime_hours": 48
+    """
+  stdout = """
+    band       weeks  weeks  fuel kg  fuel kg   walk-out     lifetime             over-  out of           out of
+    W/cm²       mean  worst     mean    worst  mean days  worst hours  finished  heated    fuel  crashed    time
+    0.075:0.3    1.7    1.7     11.5     11.5        3.5         41.2      100%       0       0        0       0
+    0.15:0.4     1.1    1.1     12.5     12.5        4.3         41.1      100%       0       0        0       0  recommended
+
+    Recommended: keep each pass's peak heating from 0.15 to 0.4 W/cm².
+    That takes 1.1 weeks and 12.5 kg of fuel on average.
+    It failed in 0 of 1,000 campaigns, and 1% may fail.
+    Once the lifetime is under 48 hours, only raise the periapsis.
+
+    How low to dip, in km, if the air is at its median:
+    apoapsis  no higher than  no lower than  fails below
+        2900           103.9           97.1         94.3
+        1645           103.1           98.9         93.4  walk-out
+         933               -          104.5         92.9  walk-out
+         529               -          111.6         92.8  walk-out
+         300               -          122.3        100.2  walk-out
+
+    """
+  expect_steady_report(plan, "-b 0.075:0.3 -b 0.15:0.4", stdout)
+}
+
+test "a minimum of 0 is no walk-out" with scenarios {
+  plan = """
+    "start_periapsis_km": 110, "start_apoapsis_km": 2900, "target_apoapsis_km": 300,
+    "max_weeks": 10, "min_lifetime_hours": 0
+    """
+  stdout = """
+    band       weeks  weeks  fuel kg  fuel kg             over-  out of           out of
+    W/cm²       mean  worst     mean    worst  finished  heated    fuel  crashed    time
+    0.075:0.3    1.3    1.3     11.7     11.7      100%       0       0        0       0  recommended
+    0.15:0.4       -      -        -        -         0       0       0     100%       0  too risky
+
+    Recommended: keep each pass's peak heating from 0.075 to 0.3 W/cm².
+    That takes 1.3 weeks and 11.7 kg of fuel on average.
+    It failed in 0 of 1,000 campaigns, and 1% may fail.
+
+    How low to dip, in km, if the air is at its median:
+    apoapsis  no higher than  no lower than  fails below
+        2900           108.8           99.1         94.3
+        1645           107.9           98.2         93.4
+         933           107.2           97.6         92.9
+         529           106.8           97.4         92.8
+         300           106.7          100.2        100.2
+
+    """
+  expect_steady_report(plan, "-b 0.075:0.3 -b 0.15:0.4", stdout)
+}
+
+test "a minimum that's never reached adds the columns and the advice, and changes no flight"
+    with scenarios {
+  plan = """
+    "start_periapsis_km": 110, "start_apoapsis_km": 2900, "target_apoapsis_km": 750,
+    "max_weeks": 10, "min_lifetime_hours": 2
+    """
+  stdout = """
+    band      weeks  weeks  fuel kg  fuel kg   walk-out     lifetime             over-  out of           out of
+    W/cm²      mean  worst     mean    worst  mean days  worst hours  finished  heated    fuel  crashed    time
+    0.15:0.4  0.643  0.643     11.8     11.8      0.000         14.2      100%       0       0        0       0  recommended
+
+    Recommended: keep each pass's peak heating from 0.15 to 0.4 W/cm².
+    That takes 0.643 weeks and 11.8 kg of fuel on average.
+    It failed in 0 of 1,000 campaigns, and 1% may fail.
+    Once the lifetime is under 2 hours, only raise the periapsis.
+
+    How low to dip, in km, if the air is at its median:
+    apoapsis  no higher than  no lower than  fails below
+        2900           103.9           97.1         94.3
+        2068           103.4           96.6         93.7
+        1475           102.9           96.1         93.3
+        1052           102.5           95.7         93.0
+         750           102.2           95.5         92.8
+
+    """
+  expect_steady_report(plan, "-b 0.15:0.4", stdout)
+}
+
+test "a walk-out can begin after the first pass" with scenarios {
+  plan = """
+    "start_periapsis_km": 98, "start_apoapsis_km": 1350, "target_apoapsis_km": 400,
+    "max_weeks": 10, "max_correction_km": 10, "min_lifetime_hours": 36.5
+    """
+  stdout = """
+    band       weeks  weeks  fuel kg  fuel kg   walk-out     lifetime             over-  out of           out of
+    W/cm²       mean  worst     mean    worst  mean days  worst hours  finished  heated    fuel  crashed    time
+    0.02:0.08  0.579  0.579     11.8     11.8        4.0         30.0      100%       0       0        0       0
+    0.075:0.3  0.330  0.330     11.8     11.8        2.2         29.5      100%       0       0        0       0  recommended
+
+    Recommended: keep each pass's peak heating from 0.075 to 0.3 W/cm².
+    That takes 0.330 weeks and 11.8 kg of fuel on average.
+    It failed in 0 of 1,000 campaigns, and 1% may fail.
+    Once the lifetime is under 36.5 hours, only raise the periapsis.
+
+    How low to dip, in km, if the air is at its median:
+    apoapsis  no higher than  no lower than  fails below
+        1350           107.6           98.9         93.2  walk-out
+         996           107.3          102.0         92.9  walk-out
+         735           107.0          105.4         92.8  walk-out
+         542               -          109.4         92.8  walk-out
+         400               -          114.3         94.7  walk-out
+
+    """
+  expect_steady_report(plan, "-b 0.02:0.08 -b 0.075:0.3", stdout)
+}
+
+test "the largest correction limits a walk-out's burns" with scenarios {
+  plan = """
+    "start_periapsis_km": 104, "start_apoapsis_km": 900, "target_apoapsis_km": 400,
+    "max_weeks": 10, "max_correction_km": 0.25, "min_lifetime_hours": 48
+    """
+  stdout = """
+    band       weeks  weeks  fuel kg  fuel kg   walk-out     lifetime             over-  out of           out of
+    W/cm²       mean  worst     mean    worst  mean days  worst hours  finished  heated    fuel  crashed    time
+    0.075:0.3  0.186  0.186     11.0     11.0        1.2         10.2      100%       0       0        0       0  recommended
+
+    Recommended: keep each pass's peak heating from 0.075 to 0.3 W/cm².
+    That takes 0.186 weeks and 11.0 kg of fuel on average.
+    It failed in 0 of 1,000 campaigns, and 1% may fail.
+    Once the lifetime is under 48 hours, only raise the periapsis.
+
+    How low to dip, in km, if the air is at its median:
+    apoapsis  no higher than  no lower than  fails below
+         900           107.2          104.9         92.9  walk-out
+         735               -          107.2         92.8  walk-out
+         600               -          109.8         92.8  walk-out
+         490               -          112.7         92.9  walk-out
+         400               -          116.1         94.7  walk-out
+
+    """
+  expect_steady_report(plan, "-b 0.075:0.3", stdout)
+}
+
+test "a walk-out's time counts toward the deadline" with scenarios {
+  plan = """
+    "start_periapsis_km": 110, "start_apoapsis_km": 3400, "target_apoapsis_km": 250,
+    "max_weeks": 1.5, "min_lifetime_hours": 48
+    """
+  stdout = """
+    band       weeks  weeks  fuel kg  fuel kg   walk-out     lifetime             over-  out of           out of
+    W/cm²       mean  worst     mean    worst  mean days  worst hours  finished  heated    fuel  crashed    time
+    0.075:0.3      -      -        -        -          -            -         0       0       0        0    100%  too risky
+    0.15:0.4       -      -        -        -          -            -         0       0       0        0    100%  too risky
+
+    No band is recommended: no campaign finished.
+
+    """
+  expect_steady_report(plan, "-b 0.075:0.3 -b 0.15:0.4", stdout, exit_code: 1)
+}
+
+test "a minimum lifetime outside 0 to 1,000 hours is bad input" with scenarios {
+  with_tool(() => {
+    plan = """
+      "start_periapsis_km": 110, "start_apoapsis_km": 2900, "target_apoapsis_km": 300,
+      "max_weeks": 10, "min_lifetime_hours": {each("-1", "1000.5")}
+      """
+    expect run_command("-", input: steady_mission(plan))
+      == refused(`"plan.min_lifetime_hours": must be 0 to 1,000 hours`)
+  })
+}
