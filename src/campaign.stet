@@ -101,6 +101,30 @@ pub inline fn Campaign.after_lap(self, flown: Departure, mission: Mission, aim: 
   // No craft burns fuel that it doesn't have.
   claim if @fuel_used <= mission.craft.fuel_kg { result.fuel_used <= mission.craft.fuel_kg }
 
+  // The walk-out begins at the first apoapsis that's short of both the lifetime and the target.
+  claim if @ending() is none
+      and not @is_walking_out()
+      and result.ending() is none | some(:finished) {
+    result.is_walking_out()
+      == (mission.plan.min_lifetime_hours > 0.0
+        and flown.orbit.apoapsis > mission.plan.target_apoapsis_km
+        and is_short_lived(flown, mission))
+  }
+
+  // Once it has begun, it lasts.
+  claim if @is_walking_out() { result.walk_out_start == @walk_out_start }
+
+  // No burn of a walk-out lowers the periapsis, from its first to the campaign's last. A lap that
+  // fails has no burn, and leaves the orbit as it was.
+  claim if @ending() is none and result.is_walking_out() and mission.plan.has_walk_out() {
+    if result.ending() is none | some(:finished) {
+      not (result.orbit.periapsis < flown.orbit.periapsis)
+        or flown.orbit.periapsis > mission.air.top_km
+    } else {
+      identical(result.orbit, @orbit)
+    }
+  }
+
   seconds = @seconds + flown.seconds
   has_arrived = flown.orbit.apoapsis <= mission.plan.target_apoapsis_km
   periapsis = @next_periapsis(flown, mission, aim)
@@ -156,6 +180,12 @@ spec fn first_ending(
   none
 }
 
+// Says that a pass leaves less than the minimum lifetime.
+spec fn is_short_lived(flown: Departure, mission: Mission) -> Bool {
+  lifetime = flown.seconds * (flown.orbit.apoapsis - mission.air.top_km) / flown.fall
+  flown.fall > 0.0 and lifetime < F32(3600.0 * mission.plan.min_lifetime_hours)
+}
+
 // A mission with no walk-out has no use for the lifetime.
 inline fn lifetime_after(flown: Departure, mission: Mission) -> F32 {
   if mission.plan.has_walk_out() { layer_of(mission).lifetime_after(flown) } else { endless }
@@ -166,6 +196,10 @@ inline fn lifetime_after(flown: Departure, mission: Mission) -> F32 {
 // was too cool, and else where it is. In a walk-out it's never lower, and a short lifetime lifts
 // it.
 inline fn Campaign.next_periapsis(self, flown: Departure, mission: Mission, aim: Aim) -> F32 {
+  claim if mission.plan.has_walk_out() and (@is_walking_out() or is_short_lived(flown, mission)) {
+    not (result < flown.orbit.periapsis) or flown.orbit.periapsis > mission.air.top_km
+  }
+
   (limit, scale_height) = (mission.plan.max_correction_km, mission.air.scale_height_km)
   wanted = correction_gain * scale_height * (flown.heating / aim.middle).ln()
   var lift = if aim.has(flown.heating) { 0.0 } else { min(max(wanted, -limit), limit) }
@@ -176,6 +210,7 @@ inline fn Campaign.next_periapsis(self, flown: Departure, mission: Mission, aim:
     if @is_walking_out() | (lifetime < minimum) { lift = max(max(lift, easing), 0.0) }
   }
 
+  prove if not (lift < 0.0) { not (flown.orbit.periapsis + lift < flown.orbit.periapsis) }
   corrected = min(flown.orbit.periapsis + lift, mission.air.top_km)
   has_arrived = flown.orbit.apoapsis <= mission.plan.target_apoapsis_km
   if has_arrived { mission.air.top_km } else { corrected }

@@ -70,6 +70,8 @@ inline fn Fleet.get(self, lane: Lane) -> Campaign {
 }
 
 inline fn Fleet.set(edit self, lane: Lane, value: Campaign) {
+  claim identical(@get(lane), value)
+
   @periapsis.at[lane] = value.orbit.periapsis
   @apoapsis.at[lane] = value.orbit.apoapsis
   @key[lane] = value.weather.key
@@ -101,6 +103,11 @@ simd fn Fleet.fly_lap(edit self, mission: Mission) {
   // A campaign that has ended doesn't change while the lanes beside it fly on.
   claim every lane in 0..lanes {
     if (old self).get(lane).ending() is not none { identical(@get(lane), (old self).get(lane)) }
+  }
+
+  // Nor does a lane forget that its campaign is walking out.
+  claim every lane in 0..lanes {
+    if (old self).get(lane).is_walking_out() { @get(lane).is_walking_out() }
   }
 
   simd512.enable()

@@ -77,6 +77,8 @@ pub fn Course.of(mission: Mission, band: Band) -> Course? {
       and course.max_seconds == mission.plan.max_weeks * 604_800.0
   }
 
+  claim if mission.plan.min_lifetime_hours > 0.0 { result is none }
+
   Mission { craft, air, plan } = mission
   altitude = reference_altitude(mission, band)
   (radius, scale_height) = (mars_radius + altitude, F64(air.scale_height_km))
