@@ -11,13 +11,19 @@ import /src/trial
 import /test/support/samples { between }
 
 const studies = 200
+const walk_outs = 50  // more studies, which have a minimum lifetime
 const shares: List<Percent> = [1, 50, 100]
 
 data Study { mission: Text, options: Text, report: Text }
 
 fn any_study(seed: Int) -> Study {
   var rng = random.new(seed)
-  (mission, drawn) = samples.any_study(edit rng, between(edit rng, 10.0, 300.0))
+  (plain, drawn) = samples.any_study(edit rng, between(edit rng, 10.0, 300.0))
+  mission = if seed < studies {
+    plain
+  } else {
+    samples.with_minimum(plain, between(edit rng, 1.0, 999.0))
+  }
 
   // Some of the bands nearly tie.
   bands = List.filled_by(1 + rng.below(4), _ => {
@@ -37,7 +43,7 @@ fn any_study(seed: Int) -> Study {
 }
 
 fn main() {
-  for at, study in parallel.filled_by(studies, seed => any_study(seed)) {
+  for at, study in parallel.filled_by(studies + walk_outs, seed => any_study(seed)) {
     io.save("./{at}.json", study.mission, durable: false)
     io.save("./{at}.options", study.options, durable: false)
     io.save("./{at}.txt", study.report, durable: false)

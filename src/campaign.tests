@@ -1,4 +1,6 @@
+import random
 import ./bands { Band }
+import ./pass { Approaches }
 import /test/support/samples
 
 const band = Band { low: 0.1, high: 0.4 }.aim()  // Its middle is 0.2.
@@ -122,4 +124,26 @@ test "a walk-out's burn needs fuel, and stops at the top of the air" {
   flown = Departure { ..departure(9000.0, 0.2), orbit, fall: 5000.0 }
   mission = samples.with_minimum(samples.orbiter(), 48.0)
   expect fresh().after_lap(flown, mission, band).orbit.periapsis == 200.0
+}
+
+// The claim lets off a pass that leaves the periapsis above the air, and this doesn't.
+test "no burn of a walk-out lowers the periapsis, in a generated mission" (seed: Int) {
+  var rng = random.new(seed)
+  (drawn, drawn_band) = if rng.below(2) == 0 {
+    samples.any_study(edit rng, 30.0)
+  } else {
+    samples.any_odd_study(edit rng, 30.0)
+  }
+
+  mission = samples.with_minimum(drawn, samples.between(edit rng, 1.0, 999.0))
+  var campaign = Campaign.new(mission, seed, 0), has_begun = false
+  while campaign.ending() is none {
+    approach = campaign.approach(mission)
+    flown = pass.fly(Approaches.by(_ => approach), layer_of(mission)).get(0)
+    campaign = campaign.after_lap(flown, mission, drawn_band.aim())
+    has_begun = has_begun or campaign.is_walking_out()
+    if has_begun and campaign.ending() is none | some(:finished) {
+      expect campaign.orbit.periapsis >= flown.orbit.periapsis
+    }
+  }
 }
