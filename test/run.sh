@@ -25,11 +25,22 @@ expect_exit 0 "$PROGRAM" "$example"
 expect_text out 'from 0.075 to 0.3 W/cm²'
 mv out whole
 
+# README.md's example of a walk-out prints what it shows.
+top=$(dirname "$0")/..
+walk_out="$top/examples/low_orbit.json"
+bands=$(sed -n 's|^    tmp/skim examples/low_orbit.json ||p' "$top/README.md")
+expect_exit 0 "$PROGRAM" "$walk_out" $bands
+sed -n '/^That prints:/,/^The /s/^    //p' "$top/README.md" > shown
+grep . out | diff shown -
+mv out walked
+
 # One core gives the same answer as all of them.
 if command -v taskset > /dev/null; then
   core=$(taskset -cp $$ | sed 's/.*: //; s/[-,].*//')
   expect_exit 0 taskset -c "$core" "$PROGRAM" "$example"
   diff whole out
+  expect_exit 0 taskset -c "$core" "$PROGRAM" "$walk_out" $bands
+  diff walked out
 fi
 
 # The same numbers as src/main.tests gets.
