@@ -169,6 +169,7 @@ fn estimate_batch(air: Air, courses: [Course], seed: Int, first: Size, end: Size
   while next < end {
     count = min(lanes, end - next)
     for at, flight in quick_fleet.fly(air, courses, seed, next) {
+      // The bands before this one have noted the row, and the rest have yet to.
       invariant every i, sheet in sheets {
         sheet.holds(first, if i < at { next + count } else { next })
       }
