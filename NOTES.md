@@ -1,13 +1,17 @@
 # Notes
 
 ## Open questions about the spec
-None.
+1. Should skim stay with a current band that's too risky? The ticket says to stay whenever the saving
+   is no more than `--worth`, and a risky band is often the quickest of all. But SPEC.md says that
+   such a band is never recommended, so for now skim changes from it, however little that saves.
+2. Should the report mention the current band when no band will do? For now it doesn't, as there's
+   no "Recommended:" for the line to come before, and nothing to change to. Its row says "too risky".
 
 ## Rules that must always hold
 1. Each campaign ends as exactly one of finished, overheated, out of fuel, crashed or out of time,
    and is counted once.
 2. A campaign that has ended never changes again.
-3. A band that fails more often than we allow is never recommended.
+3. A band that fails more often than we allow is never recommended, even if it's the current one.
 4. A campaign that's called finished reached its orbit in time, on the fuel that it had, and its
    panels were never over their limit.
 5. A single pass agrees with a plain integrator, within tolerance.
@@ -22,11 +26,15 @@ None.
 9. No printed "no lower than" that's inside the air leaves less than the minimum lifetime in the
    median air.
 10. With no minimum lifetime, or 0, the walk-out changes no answer and costs no time.
+11. A saving of `--worth` weeks or less is never the reason for a change of band.
+12. Naming a current band changes no band's numbers.
+13. Without `--current`, the choice to stay or change alters no answer and costs no time.
 
 ## Other rules
 - Every campaign that doesn't finish is a failure, and not only one that overheats.
 - The best of the allowed bands is the one whose finished campaigns take the fewest weeks on average.
-  Fuel breaks a tie, and then the order in which the bands were given.
+  Fuel breaks a tie, and then the order in which the bands were given. It's the one that's
+  recommended, unless skim stays with the current band.
 - A band's failure share is the one that was seen, in the campaigns that were flown. If the true
   share could be over the allowed one (Wilson's bound, at 95%), the band is still recommended, with a
   warning.
@@ -67,3 +75,15 @@ None.
   finished campaigns. The recommendation's last line gives the minimum, and says "hours" even for 1.
 - "No lower than" also leaves the minimum lifetime. A row ends with `walk-out` where that raises the
   printed number, and "no higher than" is `-` where it would be printed as the lower of the two.
+
+### The current band
+- `--current` is written and checked like `-b`, and doesn't replace the usual bands. It's the first
+  row that has the same two numbers, however they're spelled, or else a last row of its own.
+- `--worth` is 0 to 100 weeks, and 1 by default. Anything else is bad input, and so is `--worth`
+  without `--current`.
+- skim stays with an allowed current band if the best band saves no more than `--worth`, going by
+  the means of full flights before they're rounded. So it stays on a tie in weeks, even with
+  `--worth 0` and against a band that takes less fuel. Otherwise it changes to the best band.
+- A current band that's too risky, or that never finished, is changed from, even to a slower band.
+- The line that says to stay or to change comes just before "Recommended:". If no band is
+  recommended there's no such line, and the exit code is 1 as usual.
