@@ -40,6 +40,53 @@ test "it agrees with sorting the bands that are safe enough" (rows: List<(Few, F
   expect recommend(trials, 50).map(at => Int(at)) == ranked.sorted().first().map(it => it.2)
 }
 
+test "the current band stays unless the quickest saves more than a change is worth" {
+  trials = [trial_of(8, 0, 20.5), trial_of(8, 0, 20.0), trial_of(8, 0, 21.5)]
+  expect recommend(trials, 1, Current { at: 2, worth: each(1.5, 100.0) }) == 2
+  expect recommend(trials, 1, Current { at: 2, worth: each(0.0, F64(1.5).nextafter(0.0)) }) == 1
+  expect recommend(trials, 1, Current { at: 1, worth: 0.0 }) == 1
+}
+
+test "the saving is between means that aren't rounded" {
+  expect recommend([trial_of(8, 0, 19.96), trial_of(8, 0, 21.04)], 1, Current { at: 1, worth: 1.0 })
+    == 0
+  expect recommend([trial_of(8, 0, 19.94), trial_of(8, 0, 20.96)], 1, Current {
+    at: 1,
+    worth: 1.05,
+  }) == 1
+}
+
+test "less fuel or an earlier row doesn't unseat the current band" {
+  trials = [trial_of(9, 0, 20.0, each(5.0, 10.0)), trial_of(9, 0, 20.0, 10.0)]
+  expect recommend(trials, 1, Current { at: 1, worth: 0.0 }) == 1
+}
+
+test "a current band that won't do is left, even for a slower one" {
+  risky = each(trial_of(98, 2, 10.0), trial_of(98, 2, 20.5), trial_of(0, 100, 0.0))
+  expect recommend([risky, trial_of(99, 1, 20.0)], 1, Current { at: 0, worth: 100.0 }) == 1
+  expect recommend([risky], 1, Current { at: 0, worth: 100.0 }) is none
+}
+
+test "with a current band it agrees with asking whether any safe band is worth a change" (
+  now: (Few, Few, Few, Few),
+  others: List<(Few, Few, Few, Few)>,
+  worth: Few,
+) {
+  rows = others + [now]
+  trials = rows.map(((finished, failed, weeks, fuel)) => {
+    trial_of(finished, failed, F64(weeks), F64(fuel))
+  })
+
+  is_safe = rows.map(((finished, failed, _, _)) => finished > 0 and failed <= finished)
+  var stays = is_safe[others.size]
+  for at, (_, _, weeks, _) in rows {
+    if is_safe[at] and now.2 - weeks > worth { stays = false }
+  }
+
+  expected: Size? = if stays { others.size } else { recommend(trials, 50) }
+  expect recommend(trials, 50, Current { at: others.size, worth: F64(worth) }) == expected
+}
+
 test "the ceiling is Wilson's" {
   expect failure_ceiling(trial_of(100, 0, 1.0).tally).is_near(2.635, 0.001)
   expect failure_ceiling(trial_of(990, 10, 1.0).tally).is_near(1.665, 0.002)
