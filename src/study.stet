@@ -4,7 +4,7 @@
 import parallel
 import ./bands { Band }
 import ./campaign { Ending }
-import ./choice { Percent }
+import ./choice { Current, Percent }
 import ./mission { Mission }
 import ./quick_campaign { Course }
 import ./report { amount }
@@ -27,7 +27,10 @@ pub fn run(
   seed: Int,
   campaigns: Size,
   allowed: Percent,
+  current: Current? = none,
 ) -> List<Trial> {
+  require if current is some(now) { now.at < bands.size }
+
   // Each band gets a trial, in order, whose five counts add up to the campaigns that were asked
   // for.
   claim result.size == bands.size
@@ -46,7 +49,7 @@ pub fn run(
     Estimate { tally: trial.run(mission, bands[at], seed, campaigns).tally }
   })
 
-  tied = tied_for_quickest(estimates, allowed)
+  tied = tied_for_quickest(estimates, allowed) + tied_with_worth(estimates, allowed, current)
   parallel.filled_by(bands.size, at => {
     (band, estimate) = (bands[at], estimates[at])
     course = courses[at] else return Trial { band, tally: estimate.tally }
@@ -74,14 +77,33 @@ fn fuel_of(it: Estimate) -> Range {
   mean_range(it.tally.total_fuel, it.fuel_error, it.tally.finished)
 }
 
-// Returns the positions of the acceptable bands that could be the quickest, if there are several.
-fn tied_for_quickest(estimates: [Estimate], allowed: Percent) -> List<Int> {
+// Returns the positions of the acceptable bands that could be the quickest.
+fn maybe_quickest(estimates: [Estimate], allowed: Percent) -> List<Int> {
   acceptable = List
     .filled_by(estimates.size, at => Int(at))
     .filter(at => choice.is_acceptable(estimates[at].tally, allowed))
   to_beat = acceptable.map(at => weeks_of(estimates[at]).high).min() else return []
-  rivals = acceptable.filter(at => weeks_of(estimates[at]).low <= to_beat)
+  acceptable.filter(at => weeks_of(estimates[at]).low <= to_beat)
+}
+
+// Returns those positions if there are several.
+fn tied_for_quickest(estimates: [Estimate], allowed: Percent) -> List<Int> {
+  rivals = maybe_quickest(estimates, allowed)
   if rivals.size > 1 { rivals } else { [] }
+}
+
+// Returns those whose saving could be on either side of what a change is worth, and then the
+// current band's position, if there are any.
+fn tied_with_worth(estimates: [Estimate], allowed: Percent, current: Current?) -> List<Int> {
+  now = current else return []
+  if not choice.is_acceptable(estimates[now.at].tally, allowed) { return [] }
+  from = weeks_of(estimates[now.at])
+  rivals = maybe_quickest(estimates, allowed).filter(at => {
+    to = weeks_of(estimates[at])
+    at != now.at and from.low - to.high <= now.worth < from.high - to.low
+  })
+
+  if rivals.is_empty() { [] } else { rivals + [now.at] }
 }
 
 // Says whether both means print the same, wherever they are in their ranges.

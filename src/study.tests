@@ -66,6 +66,31 @@ test "bands that are too close to tell apart are flown in full, so the first win
   expect run(mission, all, 1, 20, 100) == all.map(it => trial.run(mission, it, 1, 20))
 }
 
+test "a saving that equals what a change is worth, or is a hair more, is judged by full flights" {
+  mission = samples.short_mission([])
+  all = [Band { low: 0.05, high: 0.1 }, band]
+  seed = each(1..=3)
+  full = all.map(it => trial.run(mission, it, seed, 20))
+  saving = full[0].tally.mean_weeks() - full[1].tally.mean_weeks()
+  (worth, expected) = each((saving, 0), (saving.nextafter(0.0), 1))
+  current = Current { at: 0, worth }
+  expect choice.recommend(run(mission, all, seed, 20, 100, current), 100, current) == expected
+}
+
+test "naming a current band changes no band's numbers" (seed: Int) {
+  set_time_limit(120s)
+  var rng = random.new(seed)
+  (mission, drawn) = samples.any_study(edit rng, 40.0)
+  all = [drawn, Band { ..drawn, high: drawn.high * samples.between(edit rng, 1.0, 2.0) }]
+  (campaigns, current) = (1 + rng.below(48), Current { at: rng.below(2), worth: 0.0 })
+
+  // The second band is either one of those compared, or is only flown as the current one.
+  compared = all[..if current.at == 1 { 1 + rng.below(2) } else { 2 }]
+  named = run(mission, all, seed, campaigns, 100, current)
+  expect report_on(mission, named[..compared.size], 100)
+    == report_on(mission, run(mission, compared, seed, campaigns, 100), 100)
+}
+
 fn estimate_of(weeks: F64, fuel: F64, overheated: Size = 0) -> Estimate {
   tally = Tally { finished: 10, overheated, total_weeks: 10.0 * weeks, total_fuel: 10.0 * fuel }
   Estimate { tally, weeks_error: 0.1, fuel_error: 0.1 }
@@ -82,6 +107,19 @@ test "only acceptable bands can tie for the quickest" {
   (quick, near, slow) = (estimate_of(15.0, 1.0), estimate_of(15.015, 1.0), estimate_of(15.03, 1.0))
   expect tied_for_quickest([near, slow, quick], 1) == [0, 2]
   expect tied_for_quickest([quick, slow, estimate_of(15.0, 1.0, overheated: 1)], 1).is_empty()
+}
+
+test "only a saving that could be on either side of what a change is worth needs full flights" {
+  all = [estimate_of(17.0, 1.0), estimate_of(15.0, 1.0), estimate_of(16.0, 1.0)]
+  expect tied_with_worth(all, 1, Current { at: 0, worth: each(1.985, 2.0, 2.015) }) == [1, 0]
+  expect tied_with_worth(all, 1, Current { at: 0, worth: each(1.0, 1.975, 2.025) }).is_empty()
+}
+
+test "it needs none if there's no current band, or that's the quickest or too risky" {
+  all = [estimate_of(15.0, 1.0), estimate_of(16.0, 1.0, overheated: 1)]
+  expect tied_with_worth(all, 1, none).is_empty()
+  expect tied_with_worth(all, 1, Current { at: 0, worth: 0.0 }).is_empty()
+  expect tied_with_worth(all, 1, Current { at: 1, worth: 1.0 }).is_empty()
 }
 
 test "a sample settles a mean whose bound is too wide, unless it's far too wide" {
