@@ -39,6 +39,16 @@ pub fn spread_below(limit: F32) -> List<Band> {
   all
 }
 
+// Returns the position of the first band that's the same as this one, which goes last if none is.
+pub fn find_or_add(edit all: List<Band>, band: Band) -> Size {
+  claim all == if (old all).has(band) { old all } else { old all + [band] }
+  claim result < all.size and all[result] == band and not all[..result].has(band)
+
+  if all.find(band) is some(at) { return at }
+  all.push(band)
+  all.size - 1
+}
+
 // Rounds to three digits, so that a band is easy to read and to type in again.
 fn tidy(heating: F64) -> F32 {
   scale = 10.0.pow(2.0 - heating.log10().floor())

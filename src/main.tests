@@ -90,10 +90,10 @@ fn steady_mission(plan: Str) -> Text {
   `{"craft": ` + craft + `, "air": ` + air + `, "plan": {` + plan + "}}"
 }
 
-fn expect_steady_report(plan: Str, bands: Str, stdout: Str, exit_code: u8 = 0) {
+fn expect_steady_report(plan: Str, options: Str, stdout: Str, exit_code: u8 = 0) {
   with_tool(() => {
     write_file("mission.json", steady_mission(plan))
-    expect run_command("mission.json -n 1000 {bands}") == CommandResult { exit_code, stdout }
+    expect run_command("mission.json -n 1000 {options}") == CommandResult { exit_code, stdout }
   })
 }
 
@@ -260,5 +260,195 @@ test "a minimum lifetime outside 0 to 1,000 hours is bad input" with scenarios {
       """
     expect run_command("-", input: steady_mission(plan))
       == refused(`"plan.min_lifetime_hours": must be 0 to 1,000 hours`)
+  })
+}
+
+test "it stays with the current band if a change saves less than a week" with scenarios {
+  plan = """
+    "start_periapsis_km": 110, "start_apoapsis_km": 3000, "target_apoapsis_km": 470,
+    "max_weeks": 10
+    """
+  stdout = """
+    band       weeks  weeks  fuel kg  fuel kg             over-  out of           out of
+    W/cm²       mean  worst     mean    worst  finished  heated    fuel  crashed    time
+    0.075:0.3    1.4    1.4     11.3     11.3      100%       0       0        0       0  recommended
+    0.15:0.4   0.711  0.711     12.2     12.2      100%       0       0        0       0
+
+    Stay with the current band.
+    Recommended: keep each pass's peak heating from 0.075 to 0.3 W/cm².
+    That takes 1.4 weeks and 11.3 kg of fuel on average.
+    It failed in 0 of 1,000 campaigns, and 1% may fail.
+
+    How low to dip, in km, if the air is at its median:
+    apoapsis  no higher than  no lower than  fails below
+        3000           108.8           99.2         94.3
+        1887           108.1           98.4         93.6
+        1187           107.5           97.8         93.1
+         747           107.0           97.5         92.8
+         470           106.7           97.4         92.9
+
+    """
+  expect_steady_report(plan, "-b 0.075:0.3 -b 0.15:0.4 --current 0.075:0.3", stdout)
+}
+
+test "a current band that isn't among those given is the last row, and is left for a larger saving"
+    with scenarios {
+  plan = """
+    "start_periapsis_km": 110, "start_apoapsis_km": 3150, "target_apoapsis_km": 460,
+    "max_weeks": 10
+    """
+  stdout = """
+    band       weeks  weeks  fuel kg  fuel kg             over-  out of           out of
+    W/cm²       mean  worst     mean    worst  finished  heated    fuel  crashed    time
+    0.075:0.3    1.4    1.4     11.2     11.2      100%       0       0        0       0
+    0.15:0.4   0.954  0.954     11.9     11.9      100%       0       0        0       0  recommended
+    0.025:0.1    2.2    2.2     10.6     10.6      100%       0       0        0       0
+
+    Change from the current band, 0.025:0.1.
+    Recommended: keep each pass's peak heating from 0.15 to 0.4 W/cm².
+    That takes 0.954 weeks and 11.9 kg of fuel on average.
+    It failed in 0 of 1,000 campaigns, and 1% may fail.
+
+    How low to dip, in km, if the air is at its median:
+    apoapsis  no higher than  no lower than  fails below
+        3150           104.1           97.2         94.4
+        1947           103.3           96.5         93.7
+        1204           102.7           95.9         93.1
+         744           102.2           95.5         92.8
+         460           102.0           95.5         93.0
+
+    """
+  expect_steady_report(plan, "-b 0.075:0.3 -b 0.15:0.4 --current 0.025:0.1", stdout)
+}
+
+test "a larger --worth keeps that band" with scenarios {
+  plan = """
+    "start_periapsis_km": 110, "start_apoapsis_km": 3250, "target_apoapsis_km": 480,
+    "max_weeks": 10
+    """
+  stdout = """
+    band       weeks  weeks  fuel kg  fuel kg             over-  out of           out of
+    W/cm²       mean  worst     mean    worst  finished  heated    fuel  crashed    time
+    0.075:0.3    1.5    1.5     11.2     11.2      100%       0       0        0       0
+    0.15:0.4   0.991  0.991     11.9     11.9      100%       0       0        0       0
+    0.025:0.1    2.3    2.3     10.6     10.6      100%       0       0        0       0  recommended
+
+    Stay with the current band.
+    Recommended: keep each pass's peak heating from 0.025 to 0.1 W/cm².
+    That takes 2.3 weeks and 10.6 kg of fuel on average.
+    It failed in 0 of 1,000 campaigns, and 1% may fail.
+
+    How low to dip, in km, if the air is at its median:
+    apoapsis  no higher than  no lower than  fails below
+        3250           116.6          107.0         94.5
+        2015           115.8          106.2         93.7
+        1249           115.2          105.5         93.1
+         774           114.7          105.1         92.8
+         480           114.3          104.8         92.9
+
+    """
+  expect_steady_report(plan, "-b 0.075:0.3 -b 0.15:0.4 --current 0.025:0.1 --worth 2.5", stdout)
+}
+
+test "the current band is found by its numbers, however they're spelled" with scenarios {
+  plan = """
+    "start_periapsis_km": 110, "start_apoapsis_km": 3150, "target_apoapsis_km": 460,
+    "max_weeks": 10
+    """
+  stdout = """
+    band       weeks  weeks  fuel kg  fuel kg             over-  out of           out of
+    W/cm²       mean  worst     mean    worst  finished  heated    fuel  crashed    time
+    0.075:0.3    1.4    1.4     11.2     11.2      100%       0       0        0       0
+    0.15:0.4   0.954  0.954     11.9     11.9      100%       0       0        0       0  recommended
+
+    Stay with the current band.
+    Recommended: keep each pass's peak heating from 0.15 to 0.4 W/cm².
+    That takes 0.954 weeks and 11.9 kg of fuel on average.
+    It failed in 0 of 1,000 campaigns, and 1% may fail.
+
+    How low to dip, in km, if the air is at its median:
+    apoapsis  no higher than  no lower than  fails below
+        3150           104.1           97.2         94.4
+        1947           103.3           96.5         93.7
+        1204           102.7           95.9         93.1
+         744           102.2           95.5         92.8
+         460           102.0           95.5         93.0
+
+    """
+  expect_steady_report(plan, "-b 0.075:0.3 -b 0.15:0.4 --current 0.1500:0.40 --worth 0", stdout)
+}
+
+test "it stays with a current band that comes after one that's too risky" with scenarios {
+  plan = """
+    "start_periapsis_km": 110, "start_apoapsis_km": 3000, "target_apoapsis_km": 470,
+    "max_weeks": 10
+    """
+  stdout = """
+    band       weeks  weeks  fuel kg  fuel kg             over-  out of           out of
+    W/cm²       mean  worst     mean    worst  finished  heated    fuel  crashed    time
+    0.15:0.4   0.711  0.711     12.2     12.2      100%       0       0        0       0
+    0.6:0.9        -      -        -        -         0    100%       0        0       0  too risky
+    0.075:0.3    1.4    1.4     11.3     11.3      100%       0       0        0       0  recommended
+
+    Stay with the current band.
+    Recommended: keep each pass's peak heating from 0.075 to 0.3 W/cm².
+    That takes 1.4 weeks and 11.3 kg of fuel on average.
+    It failed in 0 of 1,000 campaigns, and 1% may fail.
+
+    How low to dip, in km, if the air is at its median:
+    apoapsis  no higher than  no lower than  fails below
+        3000           108.8           99.2         94.3
+        1887           108.1           98.4         93.6
+        1187           107.5           97.8         93.1
+         747           107.0           97.5         92.8
+         470           106.7           97.4         92.9
+
+    """
+  expect_steady_report(plan, "-b 0.15:0.4 -b 0.6:0.9 --current 0.075:0.3 --worth 0.9", stdout)
+}
+
+test "a change of band is worded the same with a walk-out" with scenarios {
+  plan = """
+    "start_periapsis_km": 110, "start_apoapsis_km": 2900, "target_apoapsis_km": 300,
+    "max_weeks": 10, "min_lifetime_hours": 48
+    """
+  stdout = """
+    band       weeks  weeks  fuel kg  fuel kg   walk-out     lifetime             over-  out of           out of
+    W/cm²       mean  worst     mean    worst  mean days  worst hours  finished  heated    fuel  crashed    time
+    0.15:0.4     1.1    1.1     12.5     12.5        4.3         41.1      100%       0       0        0       0  recommended
+    0.075:0.3    1.7    1.7     11.5     11.5        3.5         41.2      100%       0       0        0       0
+
+    Change from the current band, 0.075:0.3.
+    Recommended: keep each pass's peak heating from 0.15 to 0.4 W/cm².
+    That takes 1.1 weeks and 12.5 kg of fuel on average.
+    It failed in 0 of 1,000 campaigns, and 1% may fail.
+    Once the lifetime is under 48 hours, only raise the periapsis.
+
+    How low to dip, in km, if the air is at its median:
+    apoapsis  no higher than  no lower than  fails below
+        2900           103.9           97.1         94.3
+        1645           103.1           98.9         93.4  walk-out
+         933               -          104.5         92.9  walk-out
+         529               -          111.6         92.8  walk-out
+         300               -          122.3        100.2  walk-out
+
+    """
+  expect_steady_report(plan, "-b 0.15:0.4 --current 0.075:0.3 --worth 0.25", stdout)
+}
+
+test "a current band that's out of order is bad input, and so is --worth without one"
+    with scenarios {
+  with_tool(() => {
+    plan = """
+      "start_periapsis_km": 110, "start_apoapsis_km": 2900, "target_apoapsis_km": 450,
+      "max_weeks": 10
+      """
+    (options, named) = each(
+      ("--current 0.3:0.075", "LOW:HIGH"),
+      ("--worth 2", "--current"),
+      ("--worth 1", "--current"),
+    )
+    result = run_command("- {options}", input: steady_mission(plan))
+    expect result.exit_code == 2 and result.stdout == "" and result.stderr.contains(named)
   })
 }

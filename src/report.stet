@@ -7,8 +7,15 @@ import ./dip
 import ./mission { Mission, Plan }
 import ./trial { Tally, Trial }
 
-// `best` is the position of the trial to recommend.
-pub fn text(mission: Mission, trials: [Trial], best: Size?, allowed: Percent) -> Text {
+// `best` is the position of the trial to recommend, and `current` that of the band that's flown
+// now.
+pub fn text(
+  mission: Mission,
+  trials: [Trial],
+  best: Size?,
+  allowed: Percent,
+  current: Size? = none,
+) -> Text {
   // The advice and the altitudes are for that trial's band, and there are none without one.
   claim before recommendation(advised, _, _) { best is some(at) and identical(advised, trials[at]) }
   claim before corridor(_, band) { best is some(at) and identical(band, trials[at].band) }
@@ -23,7 +30,7 @@ pub fn text(mission: Mission, trials: [Trial], best: Size?, allowed: Percent) ->
   table = unicode.format_table(headings(has_walk_out) + rows, aligns)
   chosen = trials[best else return "{table}\n{refusal(trials, limit)}"]
   advice = recommendation(chosen, allowed, limit) + walk_out_advice(mission.plan)
-  "{table}\n{advice}\n{corridor(mission, chosen.band)}"
+  "{table}\n{stay_or_change(trials, best, current)}{advice}\n{corridor(mission, chosen.band)}"
 }
 
 // Returns how many of the table's columns have headings.
@@ -118,6 +125,12 @@ fn refusal(trials: [Trial], limit: Str) -> Text {
   } else {
     "No band is recommended: each failed in more than the allowed {limit} of its campaigns.\n"
   }
+}
+
+fn stay_or_change(trials: [Trial], best: Size?, current: Size?) -> Text {
+  at = current else return ""
+  if best == at { return "Stay with the current band.\n" }
+  "Change from the current band, {trials[at].band}.\n"
 }
 
 fn recommendation(chosen: Trial, allowed: Percent, limit: Str) -> Text {
