@@ -452,3 +452,71 @@ test "a current band that's out of order is bad input, and so is --worth without
     expect result.exit_code == 2 and result.stdout == "" and result.stderr.contains(named)
   })
 }
+
+test "--worth is 0 to 100 weeks" with scenarios {
+  with_tool(() => {
+    command = "short.json -n 1 -b 0.1:0.2 --current 0.05:0.1 --worth"
+    expect run_command("{command} 100").stdout.contains("Stay with")
+    expect run_command("{command} 0.000001").stdout.contains("Change from")
+    result = run_command("{command} {each("-0.001", "100.001", "nan", "inf", "soon")}")
+    expect result.exit_code == 2 and result.stdout == "" and result.stderr.contains("--worth")
+  })
+}
+
+// Returns the table's rows, without their padding or the mark of the recommended one.
+fn rows_of(result: CommandResult) -> List<Text> {
+  result.stdout.lines()
+    .filter(line => line.starts_with("0."))
+    .map(line => line.words().filter(word => word != "recommended").join(" "))
+}
+
+test "a current band doesn't replace the usual ones, or change their numbers" with scenarios {
+  with_tool(() => {
+    usual = rows_of(run_command("short.json -n 3"))
+    alone = rows_of(run_command("short.json -n 3 -b 0.07:0.2"))
+    expect usual.size == 14 and alone.size == 1
+    expect rows_of(run_command("short.json -n 3 --current 0.045:0.18")) == usual
+    expect rows_of(run_command("short.json -n 3 --current 0.07:0.2")) == usual + alone
+  })
+}
+
+test "the current band is the first of several with its numbers" with scenarios {
+  with_tool(() => {
+    result = run_command("short.json -n 3 -b 0.1:0.2 -b 0.05:0.1 -b 0.05:0.1 --current 0.05:0.1")
+    expect rows_of(result).size == 3
+    expect result.stdout.lines().find_where(line => line.ends_with("recommended")) == 3
+  })
+}
+
+test "it changes from a current band that's too risky, though that's the quickest" with scenarios {
+  with_tool(() => {
+    result = run_command("short.json -n 40 -b 0.1:0.2 --current 0.5:0.6 --worth 100")
+    lines = result.stdout.lines()
+    expect result.exit_code == 0
+    expect lines[2].ends_with("recommended") and lines[3].ends_with("too risky")
+    expect lines[5] == "Change from the current band, 0.5:0.6."
+    expect lines[6] == "Recommended: keep each pass's peak heating from 0.1 to 0.2 W/cm²."
+  })
+}
+
+test "it stays with a current band that's the only one that will do" with scenarios {
+  with_tool(() => {
+    result = run_command("short.json -n 40 -b 0.5:0.6 --current 0.1:0.2 --worth 0")
+    expect result.exit_code == 0 and result.stdout.lines()[5] == "Stay with the current band."
+  })
+}
+
+test "if no band will do, it says neither to stay nor to change" with scenarios {
+  with_tool(() => {
+    result = run_command("short.json -n 20 -b 0.5:0.6 --current 0.6:0.9")
+    expect result.exit_code == 1
+    expect result == run_command("short.json -n 20 -b 0.5:0.6 -b 0.6:0.9")
+  })
+}
+
+test "the help gives both options" with scenarios {
+  with_tool(() => {
+    help = run_command("--help").stdout
+    expect help.contains("--current LOW:HIGH") and help.contains("--worth WEEKS")
+  })
+}
