@@ -20,3 +20,5 @@ done
 
 # Reports that all recommended nothing would show little.
 [ "$(grep -l '^Recommended' ./*.txt | wc -l)" -ge 50 ]
+[ "$(grep -l '^Stay with' ./*.txt | wc -l)" -ge 10 ]
+[ "$(grep -l '^Change from' ./*.txt | wc -l)" -ge 10 ]
