@@ -11,13 +11,13 @@ type Campaigns = Int where 1 <= it <= 1 << 56, "must be from 1 to 2^56"
 
 // Flies a Mars orbiter through uncertain air, and recommends a heating band for its braking passes.
 data Options {
-  file: cli.FileOrDash,  // the craft, the air and the plan, in JSON
-  bands: List<Band>,  // a band to compare, in W/cm², in place of the usual 14
+  file: cli.FileOrDash,           // the craft, the air and the plan, in JSON
+  bands: List<Band>,              // a band to compare, in W/cm², in place of the usual 14
   campaigns: Campaigns = 10_000,  // how many atmospheres each band flies through
-  allow: Percent = 1,  // the share of campaigns that may fail
-  seed: Int = 1,  // picks the atmospheres
-  current: Band?,  // the band that's flown now, to stay with unless a change is worth it
-  worth: Worth?,  // the saving that a change of band has to beat (1 by default)
+  allow: Percent = 1,             // the share of campaigns that may fail
+  seed: Int = 1,                  // picks the atmospheres
+  current: Band?,                 // the band that's flown now, kept unless a change is worth it
+  worth: Worth?,                  // the saving that a change of band has to beat (1 by default)
 } where worth is none or current is not none, "--worth needs --current"
 
 Options is cli.Cli {
