@@ -34,6 +34,14 @@ sed -n '/^That prints:/,/^The /s/^    //p' "$top/README.md" > shown
 grep . out | diff shown -
 mv out walked
 
+# So does its example of staying with the current band.
+options=$(sed -n '/--current/s|^    tmp/skim examples/orbiter.json ||p' "$top/README.md")
+expect_exit 0 "$PROGRAM" "$example" $options
+sed -n '/^Its report begins:/,/^A change /s/^    //p' "$top/README.md" > shown
+sed '/^It failed/q' out | grep . | diff shown -
+expect_exit 0 "$PROGRAM" "$example" $options --worth 0.5
+expect_text out 'Change from the current band, 0.07:0.29.'
+
 # One core gives the same answer as all of them.
 if command -v taskset > /dev/null; then
   core=$(taskset -cp $$ | sed 's/.*: //; s/[-,].*//')
