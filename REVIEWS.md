@@ -39,3 +39,38 @@ unless another is named.
    `-b 0.15:0.3 --current 0.09:0.36`. See NOTES.md's second question.
 6. **The advice doesn't say that the minimum lifetime was missed.** `examples/low_orbit.json` asks
    for 48 hours, and the recommended band's worst is 8.9. Only the table shows it.
+
+## 2027-01-08, at 9f71653
+**No bug found.** This review looked where the one above didn't.
+
+### What was tried
+- **Estimates against full flights, lap by lap,** for 2 billion laps of 280,000 missions. They had
+  air that hardly changes or is very wild, very long and very short campaigns, apoapses up to
+  500,000 km, passes near the top of the air, and tiny or huge burns. No bound was passed. In
+  10 million more campaigns, every estimate that was sure had its full flight's ending.
+- **A million single passes,** from gentle ones to crashes, against the project's plain integrator.
+  All were within its tolerance.
+- **Other builds,** on 2,100 studies with repeated and nearly tied bands, and `-n` on either side of
+  a row of lanes or a batch. The report was the same without AVX-512, before `--current` was added,
+  with every campaign flown in full, and in a development build (tried for `-n` under 100).
+- **The random air's tails,** against overheating shares that can be worked out exactly, for up to
+  1,000 passes, with persistence and with a campaign's scatter. 16 runs of 2 million campaigns agreed.
+- **Slow missions:** campaigns of up to 700 weeks took 7 s, and a minimum of 1,000 hours took 6 s.
+- **Odd input:** UTF-16, CRLF, escapes in names, odd file names, a slow pipe, closed standard input
+  and output, repeated options, the extreme seeds, and bands at the ends of an F32.
+
+### For the owner to decide
+These follow README.md and NOTES.md, but could hurt a team. They're on `examples/orbiter.json`.
+1. **The advice can name a band that the craft couldn't steer to, with no warning.** Set
+   `pass_scatter` 0.15, `campaign_scatter` 0.05, `start_periapsis_km` 106 and `max_correction_km`
+   0.01. It recommends 0.24:0.48, with 9 failures in 10,000, and says to dip to 99.5 to 104.4 km at
+   first. But the campaigns were safe because they came down so slowly. From 102 km, 9.7% fail.
+   With `max_correction_km` 0, all bands tie and the first is recommended: "no lower than" 109.2 km
+   and 12.6 weeks, though every campaign flew from 106 km. From 110 km it takes 22.3 weeks.
+2. **The first row of altitudes isn't safe to start at.** The example says 102.8 to 112.5 km, just
+   under "It failed in 66 of 10,000". That count is for coming down from 125 km, and steering by the
+   heating. With `-b 0.075:0.3`, a start at 108 km fails in 1.2%, and one at 102.8 km in 10%. The
+   only hint is "if the air is at its median".
+3. **Stronger panels can turn an answer into none.** With `heating_limit_w_cm2` 3, no band is
+   recommended, since the usual bands rise with the limit and all fail too often. But `-b 0.075:0.3`
+   fails in just 1 of 10,000. The refusal doesn't suggest trying cooler bands.
