@@ -1,4 +1,5 @@
 import random
+import ./campaign { Campaign }
 import /test/support/plain
 import /test/support/samples
 
@@ -6,6 +7,11 @@ fn report_on(tally: Tally, allowed: Percent, min_hours: F64 = 0.0) -> Text {
   trials = [Trial { band: Band { low: 0.1, high: 0.3 }, tally }]
   mission = samples.with_minimum(samples.orbiter(), min_hours)
   text(mission, trials, choice.recommend(trials, allowed), allowed)
+}
+
+fn any_study(edit rng: random.Rng, laps: F64) -> (Mission, Band) {
+  if rng.below(2) == 0 { return samples.any_study(edit rng, laps) }
+  samples.any_odd_study(edit rng, laps)
 }
 
 test "each number is in its own column" {
@@ -121,12 +127,7 @@ test "the altitudes are for the apoapsis that's printed, which is above the air"
 test "each printed altitude is safe to fly, and a tenth of a km lower isn't" (seed: Int) {
   set_time_limit(120s)
   var rng = random.new(seed)
-  (mission, drawn) = if rng.below(2) == 0 {
-    samples.any_study(edit rng, 300.0)
-  } else {
-    samples.any_odd_study(edit rng, 300.0)
-  }
-
+  (mission, drawn) = any_study(edit rng, 300.0)
   factor = samples.between(edit rng, 0.1, 100.0)
   band = Band { low: drawn.low * factor, high: drawn.high * factor }
   (limit, top) = (mission.craft.heating_limit_w_cm2, F64(mission.air.top_km))
@@ -178,12 +179,7 @@ test "each printed lowest altitude leaves the minimum lifetime, and is raised no
 ) {
   set_time_limit(120s)
   var rng = random.new(seed)
-  (mission, band) = if rng.below(2) == 0 {
-    samples.any_study(edit rng, 300.0)
-  } else {
-    samples.any_odd_study(edit rng, 300.0)
-  }
-
+  (mission, band) = any_study(edit rng, 300.0)
   expect_lasting_row(mission, band, samples.between(edit rng, 0.5, 999.0), rng.below(5))
 }
 
@@ -206,3 +202,25 @@ test "the highest altitude stays until the lowest is printed above it" {
 
 expect share(1, 1_000_000) == "<0.01%"
 expect share(999_999, 1_000_000) == ">99.99%"
+
+// Returns a report that recommends this band, however it would really fly.
+fn recommending(mission: Mission, band: Band, current: Size? = none) -> Text {
+  text(mission, [Trial { band, tally: Tally { finished: 1000 } }], 0, 1, current)
+}
+
+test "any recommendation ends with just where its campaigns began, in the fewest digits" (
+  seed: Int,
+) {
+  set_time_limit(120s)
+  var rng = random.new(seed)
+  (drawn, band) = any_study(edit rng, 10.0)
+  mission = samples.with_minimum(drawn, [0.0, 48.0][rng.below(2)])
+  last = recommending(mission, band, [none, some(0)][rng.below(2)]).lines().last() else ""
+  shown = last.words().get(9) else ""
+  expect last
+    == "The failures were counted for a first pass at {shown} km. Don't start lower without a new run."
+
+  flown = Campaign.new(mission, seed, 0).orbit.periapsis
+  expect shown.to_f32() == flown
+  if shown.cut('.').1 is some(places) { expect flown.to_fixed(places.size - 1).to_f32() != flown }
+}
