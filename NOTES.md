@@ -55,6 +55,8 @@
 - The altitudes in the report are for the craft's starting mass, and are rounded up to a tenth of a
   km. None that's inside the air is low enough to crash or overheat in the median air. Each is for
   the apoapsis beside it, which is rounded to a km, and never into the air.
+- The last line gives `start_periapsis_km` as it was flown, which is to an F32's seven digits or so,
+  with no exponent or trailing zeros.
 - More than 2^56 campaigns are refused as bad input.
 - A mission is refused if it has an unknown name, starts with its periapsis outside the air, or has
   a target that's inside the air or isn't below its start. So is a number outside the wide ranges in

@@ -29,6 +29,7 @@ test "it compares the bands, and says how low to dip" with scenarios {
            671           104.9          100.2         92.8
            549           104.8          100.1         92.8
            450           104.8          100.1         93.0
+      The failures were counted for a first pass at 110 km. Don't start lower without a new run.
 
       """
     expect run_command("short.json -n 40 -b 0.05:0.1 -b 0.1:0.2 -b 0.5:0.6 --allow 10")
@@ -120,6 +121,7 @@ test "a walk-out saves a hot band that would crash on the way to a low orbit" wi
          933               -          104.5         92.9  walk-out
          529               -          111.6         92.8  walk-out
          300               -          122.3        100.2  walk-out
+    The failures were counted for a first pass at 110 km. Don't start lower without a new run.
 
     """
   expect_steady_report(plan, "-b 0.075:0.3 -b 0.15:0.4", stdout)
@@ -147,6 +149,7 @@ test "a minimum of 0 is no walk-out" with scenarios {
          933           107.2           97.6         92.9
          529           106.8           97.4         92.8
          300           106.7          100.2        100.2
+    The failures were counted for a first pass at 110 km. Don't start lower without a new run.
 
     """
   expect_steady_report(plan, "-b 0.075:0.3 -b 0.15:0.4", stdout)
@@ -175,6 +178,7 @@ test "a minimum that's never reached adds the columns and the advice, and change
         1475           102.9           96.1         93.3
         1052           102.5           95.7         93.0
          750           102.2           95.5         92.8
+    The failures were counted for a first pass at 110 km. Don't start lower without a new run.
 
     """
   expect_steady_report(plan, "-b 0.15:0.4", stdout)
@@ -203,6 +207,7 @@ test "a walk-out can begin after the first pass" with scenarios {
          735           107.0          105.4         92.8  walk-out
          542               -          109.4         92.8  walk-out
          400               -          114.3         94.7  walk-out
+    The failures were counted for a first pass at 98 km. Don't start lower without a new run.
 
     """
   expect_steady_report(plan, "-b 0.02:0.08 -b 0.075:0.3", stdout)
@@ -230,6 +235,7 @@ test "the largest correction limits a walk-out's burns" with scenarios {
          600               -          109.8         92.8  walk-out
          490               -          112.7         92.9  walk-out
          400               -          116.1         94.7  walk-out
+    The failures were counted for a first pass at 104 km. Don't start lower without a new run.
 
     """
   expect_steady_report(plan, "-b 0.075:0.3", stdout)
@@ -286,6 +292,7 @@ test "it stays with the current band if a change saves less than a week" with sc
         1187           107.5           97.8         93.1
          747           107.0           97.5         92.8
          470           106.7           97.4         92.9
+    The failures were counted for a first pass at 110 km. Don't start lower without a new run.
 
     """
   expect_steady_report(plan, "-b 0.075:0.3 -b 0.15:0.4 --current 0.075:0.3", stdout)
@@ -316,6 +323,7 @@ test "a current band that isn't among those given is the last row, and is left f
         1204           102.7           95.9         93.1
          744           102.2           95.5         92.8
          460           102.0           95.5         93.0
+    The failures were counted for a first pass at 110 km. Don't start lower without a new run.
 
     """
   expect_steady_report(plan, "-b 0.075:0.3 -b 0.15:0.4 --current 0.025:0.1", stdout)
@@ -345,6 +353,7 @@ test "a larger --worth keeps that band" with scenarios {
         1249           115.2          105.5         93.1
          774           114.7          105.1         92.8
          480           114.3          104.8         92.9
+    The failures were counted for a first pass at 110 km. Don't start lower without a new run.
 
     """
   expect_steady_report(plan, "-b 0.075:0.3 -b 0.15:0.4 --current 0.025:0.1 --worth 2.5", stdout)
@@ -373,6 +382,7 @@ test "the current band is found by its numbers, however they're spelled" with sc
         1204           102.7           95.9         93.1
          744           102.2           95.5         92.8
          460           102.0           95.5         93.0
+    The failures were counted for a first pass at 110 km. Don't start lower without a new run.
 
     """
   expect_steady_report(plan, "-b 0.075:0.3 -b 0.15:0.4 --current 0.1500:0.40 --worth 0", stdout)
@@ -402,6 +412,7 @@ test "it stays with a current band that comes after one that's too risky" with s
         1187           107.5           97.8         93.1
          747           107.0           97.5         92.8
          470           106.7           97.4         92.9
+    The failures were counted for a first pass at 110 km. Don't start lower without a new run.
 
     """
   expect_steady_report(plan, "-b 0.15:0.4 -b 0.6:0.9 --current 0.075:0.3 --worth 0.9", stdout)
@@ -431,6 +442,7 @@ test "a change of band is worded the same with a walk-out" with scenarios {
          933               -          104.5         92.9  walk-out
          529               -          111.6         92.8  walk-out
          300               -          122.3        100.2  walk-out
+    The failures were counted for a first pass at 110 km. Don't start lower without a new run.
 
     """
   expect_steady_report(plan, "-b 0.15:0.4 --current 0.075:0.3 --worth 0.25", stdout)

@@ -30,7 +30,8 @@ pub fn text(
   table = unicode.format_table(headings(has_walk_out) + rows, aligns)
   chosen = trials[best else return "{table}\n{refusal(trials, limit)}"]
   advice = recommendation(chosen, allowed, limit) + walk_out_advice(mission.plan)
-  "{table}\n{stay_or_change(trials, best, current)}{advice}\n{corridor(mission, chosen.band)}"
+  altitudes = corridor(mission, chosen.band) + start_warning(mission.plan)
+  "{table}\n{stay_or_change(trials, best, current)}{advice}\n{altitudes}"
 }
 
 // Returns how many of the table's columns have headings.
@@ -189,3 +190,9 @@ fn corridor_row(mission: Mission, band: Band, apoapsis: F32) -> List<Text> {
 }
 
 fn round_up(altitude: F32) -> F64 { (F64(altitude) * 10.0).ceil() / 10.0 }
+
+// A first pass knows nothing of the air yet, so the first row of altitudes is no place to start.
+fn start_warning(plan: Plan) -> Text {
+  start = plan.start_periapsis_km.without_exponent()
+  "The failures were counted for a first pass at {start} km. Don't start lower without a new run.\n"
+}

@@ -26,3 +26,4 @@ apoapsis  no higher than  no lower than  fails below
     3969           109.3           99.7         94.8
     1336           107.6           98.0         93.2
      450           106.7           97.4         93.0
+The failures were counted for a first pass at 125 km. Don't start lower without a new run.
