@@ -1,6 +1,7 @@
 import random
 import ./campaign { Campaign }
 import /test/support/plain
+import /test/support/plain_campaign
 import /test/support/samples
 
 fn report_on(tally: Tally, allowed: Percent, min_hours: F64 = 0.0) -> Text {
@@ -223,4 +224,23 @@ test "any recommendation ends with just where its campaigns began, in the fewest
   flown = Campaign.new(mission, seed, 0).orbit.periapsis
   expect shown.to_f32() == flown
   if shown.cut('.').1 is some(places) { expect flown.to_fixed(places.size - 1).to_f32() != flown }
+}
+
+const miss_line = "Careful: in the median air most passes miss this band, so its numbers aren't for flying inside it."
+
+// The thinner and the thicker air are the integrator's tolerance, so where they disagree, either
+// answer is right.
+test "a band is warned of just when most passes miss it, in the plain model's median air" (
+  seed: Int,
+) {
+  set_time_limit(120s)
+  var rng = random.new(seed)
+  (drawn, band) = any_study(edit rng, 10.0)
+  mission = samples.with_minimum(drawn, [0.0, samples.between(edit rng, 1.0, 999.0)][rng.below(2)])
+  verdicts = [0.997, 1.0, 1.003].map(factor => {
+    passes = plain_campaign.steady_passes(mission, band, factor)
+    2 * passes.count(is_inside => is_inside) < passes.size
+  })
+
+  expect verdicts.has(recommending(mission, band).lines().has(miss_line))
 }

@@ -1,6 +1,6 @@
 // A campaign as README.md describes it, in F64, on the plain integrator. It shares only the
 // weather with the program.
-import /src/air { Weather }
+import /src/air { Air, Weather }
 import /src/bands { Band }
 import /src/campaign { Ending }
 import /src/fleet { Outcome }
@@ -17,6 +17,34 @@ pub data Ended {
 }
 
 pub fn fly(given: Mission, band: Band, seed: Int, number: Int) -> Ended {
+  fly_watched(given, band, seed, number, _ => {})
+}
+
+// Returns whether each pass before the walk-out is inside the band, in air that's always `factor`
+// times the median.
+pub fn steady_passes(given: Mission, band: Band, factor: F64 = 1.0) -> List<Bool> {
+  air = Air {
+    density_kg_m3: given.air.density_kg_m3,
+    at_altitude_km: given.air.at_altitude_km,
+    scale_height_km: given.air.scale_height_km,
+    top_km: given.air.top_km,
+    pass_scatter: 0.0,
+  }
+
+  var passes = List<Bool>()
+  _ = fly_watched(Mission { ..given, air }, band, 1, 1, is_inside => passes.push(is_inside), factor)
+  passes
+}
+
+// `watch` is told of each pass before the walk-out, and whether it was inside the band.
+fn fly_watched(
+  given: Mission,
+  band: Band,
+  seed: Int,
+  number: Int,
+  watch: fn(Bool),
+  factor: F64 = 1.0,
+) -> Ended {
   (craft, air, plan) = (given.craft, given.air, given.plan)
   (scale_height, top) = (F64(air.scale_height_km), F64(air.top_km))
   var weather = Weather.new(air, seed, number)
@@ -26,9 +54,14 @@ pub fn fly(given: Mission, band: Band, seed: Int, number: Int) -> Ended {
   loop {
     drag = F64(craft.drag_coefficient) * F64(craft.area_m2) / (2.0 * mass)
     median = F64(air.density_kg_m3) * ((F64(air.at_altitude_km) - periapsis) / scale_height).exp()
-    density = median * F64(weather.log_factor()).exp()
+    density = factor * median * F64(weather.log_factor()).exp()
     lap = plain.Lap { periapsis, apoapsis, drag, density, scale_height, top }
-    flown = plain.fly(lap) else return Ended { ending: :crashed }
+    survived = plain.fly(lap)
+    if walk_out_began is none {
+      watch(survived is some(it) and F64(band.low) <= it.heating <= F64(band.high))
+    }
+
+    flown = survived else return Ended { ending: :crashed }
     if flown.heating > F64(craft.heating_limit_w_cm2) { return Ended { ending: :overheated } }
     seconds += flown.seconds
     if seconds > F64(plan.max_weeks) * 7.0 * 86400.0 { return Ended { ending: :out_of_time } }
