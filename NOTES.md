@@ -57,6 +57,9 @@
   the apoapsis beside it, which is rounded to a km, and never into the air.
 - The last line gives `start_periapsis_km` as it was flown, which is to an F32's seven digits or so,
   with no exponent or trailing zeros.
+- The campaign in the median air counts the pass whose lifetime begins the walk-out, and its last
+  pass even if that fails. One that overheats is inside a band whose top is higher still. Exactly
+  half inside gets no warning.
 - More than 2^56 campaigns are refused as bad input.
 - A mission is refused if it has an unknown name, starts with its periapsis outside the air, or has
   a target that's inside the air or isn't below its start. So is a number outside the wide ranges in

@@ -4,6 +4,7 @@ import ./bands { Band }
 import ./campaign { Ending }
 import ./choice { Percent }
 import ./dip
+import ./median
 import ./mission { Mission, Plan }
 import ./trial { Tally, Trial }
 
@@ -29,7 +30,9 @@ pub fn text(
   aligns = [Align.left][..] + List.filled(columns(has_walk_out) - 1, Align.right)
   table = unicode.format_table(headings(has_walk_out) + rows, aligns)
   chosen = trials[best else return "{table}\n{refusal(trials, limit)}"]
-  advice = recommendation(chosen, allowed, limit) + walk_out_advice(mission.plan)
+  advice = recommendation(chosen, allowed, limit)
+    + miss_warning(mission, chosen.band)
+    + walk_out_advice(mission.plan)
   altitudes = corridor(mission, chosen.band) + start_warning(mission.plan)
   "{table}\n{stay_or_change(trials, best, current)}{advice}\n{altitudes}"
 }
@@ -149,6 +152,11 @@ fn recommendation(chosen: Trial, allowed: Percent, limit: Str) -> Text {
   }
 
   lines
+}
+
+fn miss_warning(mission: Mission, band: Band) -> Text {
+  if not median.mostly_misses(mission, band) { return "" }
+  "Careful: in the median air most passes miss this band, so its numbers aren't for flying inside it.\n"
 }
 
 fn walk_out_advice(plan: Plan) -> Text {
