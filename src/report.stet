@@ -24,17 +24,33 @@ pub fn text(
     identical(shown, trials) and marked == best and judged_by == allowed
   }
 
-  limit = "{allowed.text().without_trailing_zeros()}%"
+  // The report has the whole advice.
+  claim result.ends_with(advice(mission, trials, best, allowed, current))
+
   has_walk_out = mission.plan.has_walk_out()
   rows = comparison(trials, best, allowed, has_walk_out)
   aligns = [Align.left][..] + List.filled(columns(has_walk_out) - 1, Align.right)
   table = unicode.format_table(headings(has_walk_out) + rows, aligns)
-  chosen = trials[best else return "{table}\n{refusal(trials, limit)}"]
-  advice = recommendation(chosen, allowed, limit)
-    + miss_warning(mission, chosen.band)
-    + walk_out_advice(mission.plan)
-  altitudes = corridor(mission, chosen.band) + start_warning(mission.plan)
-  "{table}\n{stay_or_change(trials, best, current)}{advice}\n{altitudes}"
+  "{table}\n{advice(mission, trials, best, allowed, current)}"
+}
+
+// Returns all that comes under the comparison.
+fn advice(
+  mission: Mission,
+  trials: [Trial],
+  best: Size?,
+  allowed: Percent,
+  current: Size?,
+) -> Text {
+  limit = "{allowed.text().without_trailing_zeros()}%"
+  chosen = trials[best else return refusal(trials, limit)]
+  var lines = stay_or_change(trials, best, current)
+  lines.add(recommendation(chosen, allowed, limit))
+  lines.add(miss_warning(mission, chosen.band))
+  lines.add(walk_out_advice(mission.plan))
+  lines.add("\n{corridor(mission, chosen.band)}")
+  lines.add(start_warning(mission.plan))
+  lines
 }
 
 // Returns how many of the table's columns have headings.
