@@ -588,3 +588,62 @@ test "it warns of a band that the craft can't steer to" with scenarios {
     """
   expect_steady_report(plan, "-b 0.03:0.06 -b 0.075:0.3", stdout)
 }
+
+test "it warns of a band that goes over the heating limit" with scenarios {
+  plan = """
+    "start_periapsis_km": 110, "start_apoapsis_km": 3250, "target_apoapsis_km": 470,
+    "max_weeks": 10
+    """
+  stdout = """
+    band     weeks  weeks  fuel kg  fuel kg             over-  out of           out of
+    W/cm²     mean  worst     mean    worst  finished  heated    fuel  crashed    time
+    0.2:0.7  0.668  0.668     12.6     12.6      100%       0       0        0       0  recommended
+
+    Recommended: keep each pass's peak heating from 0.2 to 0.7 W/cm².
+    That takes 0.668 weeks and 12.6 kg of fuel on average.
+    It failed in 0 of 1,000 campaigns, and 1% may fail.
+    Careful: this band goes over the heating limit. No pass may be hotter than 0.6 W/cm².
+
+    How low to dip, in km, if the air is at its median:
+    apoapsis  no higher than  no lower than  fails below
+        3250           102.1           94.5         94.5
+        2004           101.3           93.7         93.7
+        1236           100.7           93.1         93.1
+         762           100.3           92.8         92.8
+         470           100.1           92.9         92.9
+    The failures were counted for a first pass at 110 km. Don't start lower without a new run.
+
+    """
+  expect_steady_report(plan, "-b 0.2:0.7", stdout)
+}
+
+test "that warning comes before the one for a missed band, and the walk-out's line after both"
+    with scenarios {
+  plan = """
+    "start_periapsis_km": 106, "start_apoapsis_km": 900, "target_apoapsis_km": 470,
+    "max_weeks": 10, "max_correction_km": 0.01, "min_lifetime_hours": 24
+    """
+  stdout = """
+    band     weeks  weeks  fuel kg  fuel kg   walk-out     lifetime             over-  out of           out of
+    W/cm²     mean  worst     mean    worst  mean days  worst hours  finished  heated    fuel  crashed    time
+    0.3:0.7  0.176  0.176     10.7     10.7      0.237         12.1      100%       0       0        0       0  recommended
+
+    Recommended: keep each pass's peak heating from 0.3 to 0.7 W/cm².
+    That takes 0.176 weeks and 10.7 kg of fuel on average.
+    It failed in 0 of 1,000 campaigns, and 1% may fail.
+    Careful: this band goes over the heating limit. No pass may be hotter than 0.6 W/cm².
+    Careful: in the median air most passes miss this band, so its numbers aren't for flying inside it.
+    Once the lifetime is under 24 hours, only raise the periapsis.
+
+    How low to dip, in km, if the air is at its median:
+    apoapsis  no higher than  no lower than  fails below
+         900               -          100.4         92.9  walk-out
+         765               -          102.2         92.8  walk-out
+         650               -          104.2         92.8  walk-out
+         553               -          106.4         92.8  walk-out
+         470               -          108.8         92.9  walk-out
+    The failures were counted for a first pass at 106 km. Don't start lower without a new run.
+
+    """
+  expect_steady_report(plan, "-b 0.3:0.7", stdout)
+}
