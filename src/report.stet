@@ -5,7 +5,7 @@ import ./campaign { Ending }
 import ./choice { Percent }
 import ./dip
 import ./median
-import ./mission { Mission, Plan }
+import ./mission { Craft, Mission, Plan }
 import ./trial { Tally, Trial }
 
 // `best` is the position of the trial to recommend, and `current` that of the band that's flown
@@ -42,6 +42,11 @@ fn advice(
   allowed: Percent,
   current: Size?,
 ) -> Text {
+  // A band that goes over the heating limit is never recommended without its warning.
+  claim if best is some(at) and trials[at].band.high > mission.craft.heating_limit_w_cm2 {
+    result.contains(heat_warning(mission.craft))
+  }
+
   limit = "{allowed.text().without_trailing_zeros()}%"
   chosen = trials[best else return refusal(trials, limit)]
   var lines = stay_or_change(trials, best, current)
@@ -168,6 +173,11 @@ fn recommendation(chosen: Trial, allowed: Percent, limit: Str) -> Text {
   }
 
   lines
+}
+
+fn heat_warning(craft: Craft) -> Text {
+  limit = craft.heating_limit_w_cm2
+  "Careful: this band goes over the heating limit. No pass may be hotter than {limit} W/cm².\n"
 }
 
 fn miss_warning(mission: Mission, band: Band) -> Text {

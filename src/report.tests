@@ -244,3 +244,21 @@ test "a band is warned of just when most passes miss it, in the plain model's me
 
   expect verdicts.has(recommending(mission, band).lines().has(miss_line))
 }
+
+test "no advice allows more heat than the panels take, and only a band over the limit is warned of" (
+  seed: Int,
+) {
+  set_time_limit(120s)
+  var rng = random.new(seed)
+  (mission, _) = any_study(edit rng, 10.0)
+  limit = mission.craft.heating_limit_w_cm2
+  high = each(limit, limit.nextafter(2000.0), limit * samples.between(edit rng, 0.1, 10.0))
+  lines =
+    recommending(mission, Band { low: high / 4.0, high }, [none, some(0)][rng.below(2)]).lines()
+
+  // Each of these lines ends with the most heat that it allows.
+  tops = lines
+    .filter_map(line => line.strip_suffix(" W/cm²."))
+    .map(line => F32(cell_number(line.words().last() else "")))
+  expect tops == if high > limit { [high, limit][..] } else { [high][..] }
+}
