@@ -29,6 +29,7 @@
 11. A saving of `--worth` weeks or less is never the reason for a change of band.
 12. Naming a current band changes no band's numbers.
 13. Without `--current`, the choice to stay or change alters no answer and costs no time.
+14. A band that goes over the heating limit is never recommended without its warning.
 
 ## Other rules
 - Every campaign that doesn't finish is a failure, and not only one that overheats.
@@ -42,7 +43,7 @@
   for the median air, at five sizes of orbit.
 - A pass that both overheats the craft and brings it down is a crash.
 - A band that goes over the heating limit may be recommended, if few enough of its campaigns fail.
-  The advice names the whole band, but its altitudes stop at the limit.
+  The advice names the whole band and warns of it, and its altitudes stop at the limit.
 - A band's weeks and fuel cover only its campaigns that finished, and the fuel includes the last
   burn. A band with no finished campaign is never recommended, even if 100% may fail.
 - A share that equals the allowed one is allowed. So is heating that's exactly at the limit, and
@@ -77,7 +78,7 @@
 - A short lifetime is no ending and no failure. The walk-out's time and fuel count like any other.
 - With a minimum, the report gives each band's mean days of walk-out, counting 0 for a campaign that
   never began one, and its shortest lifetime after any pass, the last included. Both cover only
-  finished campaigns. The recommendation's last line gives the minimum, and says "hours" even for 1.
+  finished campaigns. The line after any warnings gives the minimum, and says "hours" even for 1.
 - "No lower than" also leaves the minimum lifetime. A row ends with `walk-out` where that raises the
   printed number, and "no higher than" is `-` where it would be printed as the lower of the two.
 

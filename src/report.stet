@@ -51,10 +51,17 @@ fn advice(
   chosen = trials[best else return refusal(trials, limit)]
   var lines = stay_or_change(trials, best, current)
   lines.add(recommendation(chosen, allowed, limit))
+  is_too_hot = chosen.band.high > mission.craft.heating_limit_w_cm2
+  spec warning_at = lines.size
+  if is_too_hot { lines.add(heat_warning(mission.craft)) }
   lines.add(miss_warning(mission, chosen.band))
   lines.add(walk_out_advice(mission.plan))
   lines.add("\n{corridor(mission, chosen.band)}")
   lines.add(start_warning(mission.plan))
+  prove if is_too_hot {
+    appears_at(lines.bytes, heat_warning(mission.craft).bytes, warning_at)
+  }
+
   lines
 }
 

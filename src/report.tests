@@ -262,3 +262,16 @@ test "no advice allows more heat than the panels take, and only a band over the 
     .map(line => F32(cell_number(line.words().last() else "")))
   expect tops == if high > limit { [high, limit][..] } else { [high][..] }
 }
+
+test "the warnings are of the sample, the limit and the misses in turn, and then comes the walk-out" {
+  mission = samples.with_minimum(samples.short_mission([]), 1000.0)
+  trials = [Trial { band: Band { low: 0.5, high: 0.7 }, tally: Tally { finished: 100 } }]
+  expect text(mission, trials, 0, 1).lines()[6..12].join("\n") == """
+    It failed in 0 of 100 campaigns, and 1% may fail.
+    Careful: with this many campaigns, its true share may be up to 2.635%.
+    Careful: this band goes over the heating limit. No pass may be hotter than 0.6 W/cm².
+    {miss_line}
+    Once the lifetime is under 1000 hours, only raise the periapsis.
+
+    """
+}
