@@ -85,15 +85,21 @@ test "it exits with 3 if its output is lost" with scenarios {
 
 // The plan is JSON without its braces. The air doesn't scatter, so a band's campaigns are all
 // alike.
-fn steady_mission(plan: Str) -> Text {
-  craft = `{"mass_kg": 1000, "area_m2": 25, "heating_limit_w_cm2": 0.6, "fuel_kg": 25}`
+fn steady_mission(plan: Str, fuel_kg: Int = 25) -> Text {
+  craft = `{"mass_kg": 1000, "area_m2": 25, "heating_limit_w_cm2": 0.6, "fuel_kg": ` + "{fuel_kg}}"
   air = `{"density_kg_m3": 2e-08, "at_altitude_km": 110, "scale_height_km": 7, "pass_scatter": 0}`
   `{"craft": ` + craft + `, "air": ` + air + `, "plan": {` + plan + "}}"
 }
 
-fn expect_steady_report(plan: Str, options: Str, stdout: Str, exit_code: u8 = 0) {
+fn expect_steady_report(
+  plan: Str,
+  options: Str,
+  stdout: Str,
+  exit_code: u8 = 0,
+  fuel_kg: Int = 25,
+) {
   with_tool(() => {
-    write_file("mission.json", steady_mission(plan))
+    write_file("mission.json", steady_mission(plan, fuel_kg))
     expect run_command("mission.json -n 1000 {options}") == CommandResult { exit_code, stdout }
   })
 }
@@ -646,4 +652,22 @@ test "that warning comes before the one for a missed band, and the walk-out's li
 
     """
   expect_steady_report(plan, "-b 0.3:0.7", stdout)
+}
+
+test "a refusal says which way to look for other bands" with scenarios {
+  plan = """
+    "start_periapsis_km": 110, "start_apoapsis_km": 3000, "target_apoapsis_km": 470,
+    "max_weeks": 10
+    """
+  stdout = """
+    band       weeks  weeks  fuel kg  fuel kg             over-  out of           out of
+    W/cm²       mean  worst     mean    worst  finished  heated    fuel  crashed    time
+    0.075:0.3      -      -        -        -         0       0    100%        0       0  too risky
+    0.6:0.9        -      -        -        -         0    100%       0        0       0  too risky
+
+    No band is recommended: no campaign finished.
+    Other bands may do: try ones wider than 0.075:0.3, with -b.
+
+    """
+  expect_steady_report(plan, "-b 0.075:0.3 -b 0.6:0.9", stdout, exit_code: 1, fuel_kg: 5)
 }
