@@ -275,3 +275,38 @@ test "the warnings are of the sample, the limit and the misses in turn, and then
 
     """
 }
+
+type Few = Int where 0 <= it <= 3
+
+// A band's overheated, out of fuel, crashed and out of time, which are small so that they often
+// tie.
+type Failures = [Few; 4]
+
+// Each band flies 12 campaigns, and has its own numbers.
+fn trials_of(rows: [Failures]) -> List<Trial> {
+  List.filled_by(rows.size, at => {
+    [overheated, out_of_fuel, crashed, out_of_time] = rows[at]
+    tally = Tally { finished: 12 - rows[at].sum(), overheated, out_of_fuel, crashed, out_of_time }
+    Trial { band: Band { low: 0.1, high: F32(at + 1) }, tally }
+  })
+}
+
+test "any refusal ends with a way to mend the commonest failure of the band that failed least" (
+  rows: List<Failures>,
+) {
+  hopeless = [Few(3); 4]  // If it's alone, no campaign finished.
+  failing = rows.filter(row => row.sum() > 0) + [hopeless]
+  var nearest = 0, commonest = 0
+  for at, row in failing {
+    if row.sum() < failing[nearest].sum() { nearest = at }
+  }
+
+  for column, count in failing[nearest] {
+    if count > failing[nearest][commonest] { commonest = column }
+  }
+
+  word = ["cooler", "wider", "cooler", "hotter"][commonest]
+  lines = text(samples.orbiter(), trials_of(failing), none, 0).lines()
+  expect lines[lines.size - 2].starts_with("No band is recommended")
+  expect lines.last() == "Other bands may do: try ones {word} than 0.1:{nearest + 1}, with -b."
+}
