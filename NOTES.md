@@ -61,6 +61,8 @@
 - The campaign in the median air counts the pass whose lifetime begins the walk-out, and its last
   pass even if that fails. One that overheats is inside a band whose top is higher still. Exactly
   half inside gets no warning.
+- The hint after a refusal may name the current band. It counts overheated and crashed apart, though
+  both give "cooler".
 - More than 2^56 campaigns are refused as bad input.
 - A mission is refused if it has an unknown name, starts with its periapsis outside the air, or has
   a target that's inside the air or isn't below its start. So is a number outside the wide ranges in

@@ -259,6 +259,7 @@ test "a walk-out's time counts toward the deadline" with scenarios {
     0.15:0.4       -      -        -        -          -            -         0       0       0        0    100%  too risky
 
     No band is recommended: no campaign finished.
+    Other bands may do: try ones hotter than 0.075:0.3, with -b.
 
     """
   expect_steady_report(plan, "-b 0.075:0.3 -b 0.15:0.4", stdout, exit_code: 1)

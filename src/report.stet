@@ -48,7 +48,7 @@ fn advice(
   }
 
   limit = "{allowed.text().without_trailing_zeros()}%"
-  chosen = trials[best else return refusal(trials, limit)]
+  chosen = trials[best else return refusal(trials, limit) + hint(trials)]
   var lines = stay_or_change(trials, best, current)
   lines.add(recommendation(chosen, allowed, limit))
   is_too_hot = chosen.band.high > mission.craft.heating_limit_w_cm2
@@ -157,6 +157,19 @@ fn refusal(trials: [Trial], limit: Str) -> Text {
   } else {
     "No band is recommended: each failed in more than the allowed {limit} of its campaigns.\n"
   }
+}
+
+// Ties go to the first row, and then to the leftmost column.
+fn hint(trials: [Trial]) -> Text {
+  Trial { band, tally } = trials.min_by(it => it.tally.failed()) else panic("a study has a band")
+  remedies = [
+    (tally.overheated, "cooler"),
+    (tally.out_of_fuel, "wider"),
+    (tally.crashed, "cooler"),
+    (tally.out_of_time, "hotter"),
+  ]
+  (_, remedy) = remedies.max_by(((count, _)) => count) else panic("there are four")
+  "Other bands may do: try ones {remedy} than {band}, with -b.\n"
 }
 
 fn stay_or_change(trials: [Trial], best: Size?, current: Size?) -> Text {

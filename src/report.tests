@@ -34,6 +34,7 @@ test "each number is in its own column" {
     0.1:0.3   20.0   25.0    0.500     12.0    90.00%   1.00%   2.00%    3.00%   4.00%  too risky
 
     No band is recommended: each failed in more than the allowed 1.5% of its campaigns.
+    Other bands may do: try ones hotter than 0.1:0.3, with -b.
 
     """
 }
@@ -67,6 +68,7 @@ test "a walk-out's two columns follow the fuel" {
     0.1:0.3   20.0   25.0    0.500     12.0      0.250         31.3    90.00%       0       0   10.00%       0  too risky
 
     No band is recommended: each failed in more than the allowed 1.5% of its campaigns.
+    Other bands may do: try ones cooler than 0.1:0.3, with -b.
 
     """
 }
