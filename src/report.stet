@@ -47,6 +47,15 @@ fn advice(
     result.contains(heat_warning(mission.craft))
   }
 
+  // It begins by saying that the current band is too risky exactly when that band's row does.
+  claim if current is some(at)
+      and at < trials.size
+      and not choice.will_do(trials[at].tally, allowed) {
+    result.starts_with("The current band, {trials[at].band}, is too risky.\n")
+  } else {
+    not result.starts_with("The current band")
+  }
+
   limit = "{allowed.text().without_trailing_zeros()}%"
   chosen = trials[best else return refusal(trials, limit) + hint(trials)]
   var lines = stay_or_change(trials, best, current)

@@ -312,3 +312,22 @@ test "any refusal ends with a way to mend the commonest failure of the band that
   expect lines[lines.size - 2].starts_with("No band is recommended")
   expect lines.last() == "Other bands may do: try ones {word} than 0.1:{nearest + 1}, with -b."
 }
+
+test "the advice says that the current band is too risky just when its row does, and says it first" (
+  others: List<Failures>,
+  now: Failures,
+  place: Size,
+) {
+  set_time_limit(120s)
+  at = place % (others.size + 1)
+  trials = trials_of(others[..at] + [now] + others[at..])
+  allowed: Percent = each(0, 50, 100)
+  best = choice.recommend(trials, allowed, choice.Current { at, worth: 1.0 })
+  lines = text(samples.short_mission([]), trials, best, allowed, at).lines()
+  under = lines[trials.size + 3..]
+  is_risky = lines[2 + at].ends_with("too risky")
+  expect under.count(line => line.contains("risky")) == Int(is_risky)
+  if is_risky {
+    expect under[0] == "The current band, 0.1:{at + 1}, is too risky."
+  }
+}
