@@ -1,11 +1,7 @@
 # Notes
 
 ## Open questions about the spec
-1. Should skim stay with a current band that's too risky? The ticket says to stay whenever the saving
-   is no more than `--worth`, and a risky band is often the quickest of all. But SPEC.md says that
-   such a band is never recommended, so for now skim changes from it, however little that saves.
-2. Should the report mention the current band when no band will do? For now it doesn't, as there's
-   no "Recommended:" for the line to come before, and nothing to change to. Its row says "too risky".
+None.
 
 ## Rules that must always hold
 1. Each campaign ends as exactly one of finished, overheated, out of fuel, crashed or out of time,
@@ -30,6 +26,7 @@
 12. Naming a current band changes no band's numbers.
 13. Without `--current`, the choice to stay or change alters no answer and costs no time.
 14. A band that goes over the heating limit is never recommended without its warning.
+15. The advice says that the current band is too risky exactly when its row does.
 
 ## Other rules
 - Every campaign that doesn't finish is a failure, and not only one that overheats.

@@ -513,8 +513,9 @@ test "it changes from a current band that's too risky, though that's the quickes
     lines = result.stdout.lines()
     expect result.exit_code == 0
     expect lines[2].ends_with("recommended") and lines[3].ends_with("too risky")
-    expect lines[5] == "Change from the current band, 0.5:0.6."
-    expect lines[6] == "Recommended: keep each pass's peak heating from 0.1 to 0.2 W/cm²."
+    expect lines[5] == "The current band, 0.5:0.6, is too risky."
+    expect lines[6] == "Change from the current band, 0.5:0.6."
+    expect lines[7] == "Recommended: keep each pass's peak heating from 0.1 to 0.2 W/cm²."
   })
 }
 
@@ -529,7 +530,9 @@ test "if no band will do, it says neither to stay nor to change" with scenarios 
   with_tool(() => {
     result = run_command("short.json -n 20 -b 0.5:0.6 --current 0.6:0.9")
     expect result.exit_code == 1
-    expect result == run_command("short.json -n 20 -b 0.5:0.6 -b 0.6:0.9")
+    unnamed = run_command("short.json -n 20 -b 0.5:0.6 -b 0.6:0.9")
+    stdout = unnamed.stdout.replace("No band", "The current band, 0.6:0.9, is too risky.\nNo band")
+    expect result == CommandResult { ..unnamed, stdout }
   })
 }
 

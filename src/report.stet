@@ -57,8 +57,9 @@ fn advice(
   }
 
   limit = "{allowed.text().without_trailing_zeros()}%"
-  chosen = trials[best else return refusal(trials, limit) + hint(trials)]
-  var lines = stay_or_change(trials, best, current)
+  var lines = current_warning(trials, allowed, current)
+  chosen = trials[best else return lines + refusal(trials, limit) + hint(trials)]
+  lines.add(stay_or_change(trials, best, current))
   lines.add(recommendation(chosen, allowed, limit))
   is_too_hot = chosen.band.high > mission.craft.heating_limit_w_cm2
   spec warning_at = lines.size
@@ -160,6 +161,12 @@ fn share(count: Int, of: Int) -> Text {
   }
 }
 
+fn current_warning(trials: [Trial], allowed: Percent, current: Size?) -> Text {
+  Trial { band, tally } = trials[current else return ""]
+  if choice.is_acceptable(tally, allowed) { return "" }
+  "The current band, {band}, is too risky.\n"
+}
+
 fn refusal(trials: [Trial], limit: Str) -> Text {
   if trials.all(it => it.tally.finished == 0) {
     "No band is recommended: no campaign finished.\n"
@@ -188,6 +195,8 @@ fn stay_or_change(trials: [Trial], best: Size?, current: Size?) -> Text {
 }
 
 fn recommendation(chosen: Trial, allowed: Percent, limit: Str) -> Text {
+  claim result.starts_with("Recommended:")
+
   Trial { band, tally } = chosen
   var lines = "Recommended: keep each pass's peak heating from {band.low} to {band.high} W/cm².\n"
   lines.add("That takes {amount(tally.mean_weeks())} weeks ")
