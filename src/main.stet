@@ -75,6 +75,11 @@ fn main() -> u8 {
       and (last cli.read<Options>(_, _, _, _, _) returned asked and allowed == asked.allow)
   }
 
+  // The report is for the mission that was read, so it warns of that craft's heating limit.
+  claim before report.text(reported, _, _, _, _) {
+    last mission.read returned parsed and identical(reported, parsed)
+  }
+
   // The study is of the mission that was read, with the options that were given.
   claim before study.run(flown, compared, seed, campaigns, allowed, _) {
     (last mission.read returned parsed and identical(flown, parsed))
