@@ -56,6 +56,27 @@ sed 's/35000/1000/; s/125/110/' "$example" > short.json
 expect_exit 0 "$PROGRAM" - -n 40 -b 0.05:0.1 -b 0.1:0.2 -b 0.5:0.6 --allow 10 < short.json
 expect_text out '0.5:0.6   0.092  0.108     13.7     14.4    17.50%  70.00%       0   12.50%'
 
+# The example, changed so that its advice would mislead without a warning or a hint.
+sed 's/"pass_scatter": 0.3/"pass_scatter": 0.15/; s/"campaign_scatter": 0.4/"campaign_scatter": 0.05/
+  s/125/106, "max_correction_km": 0.01/' "$example" > stiff.json
+expect_exit 0 "$PROGRAM" stiff.json
+expect_text out 'from 0.24 to 0.48 W/cm²'
+expect_text out 'Careful: in the median air most passes miss this band'
+expect_text out 'The failures were counted for a first pass at 106 km.'
+
+sed 's/"pass_scatter": 0.3/"pass_scatter": 0.03/' "$example" > calm.json
+expect_exit 0 "$PROGRAM" calm.json -b 0.2:0.7
+expect_text out 'No pass may be hotter than 0.6 W/cm².'
+
+sed 's/0\.6/3/' "$example" > strong.json
+expect_exit 1 "$PROGRAM" strong.json
+expect_text out 'Other bands may do: try ones cooler than 0.15:0.6, with -b.'
+
+expect_exit 1 "$PROGRAM" "$example" -b 0.15:0.3 --current 0.09:0.36
+expect_text out 'The current band, 0.09:0.36, is too risky.'
+expect_exit 0 "$PROGRAM" "$example" --current 0.077:0.308 --worth 100 --seed 3
+expect_text out 'The current band, 0.077:0.308, is too risky.'
+
 expect_exit 1 "$PROGRAM" "$example" --band 0.4:0.6
 expect_text out 'No band is recommended'
 
