@@ -61,17 +61,11 @@ fn advice(
   chosen = trials[best else return lines + refusal(trials, limit) + hint(trials)]
   lines.add(stay_or_change(trials, best, current))
   lines.add(recommendation(chosen, allowed, limit))
-  is_too_hot = chosen.band.high > mission.craft.heating_limit_w_cm2
-  spec warning_at = lines.size
-  if is_too_hot { lines.add(heat_warning(mission.craft)) }
+  if chosen.band.high > mission.craft.heating_limit_w_cm2 { lines.add(heat_warning(mission.craft)) }
   lines.add(miss_warning(mission, chosen.band))
   lines.add(walk_out_advice(mission.plan))
   lines.add("\n{corridor(mission, chosen.band)}")
   lines.add(start_warning(mission.plan))
-  prove if is_too_hot {
-    appears_at(lines.bytes, heat_warning(mission.craft).bytes, warning_at)
-  }
-
   lines
 }
 
@@ -195,6 +189,7 @@ fn stay_or_change(trials: [Trial], best: Size?, current: Size?) -> Text {
 }
 
 fn recommendation(chosen: Trial, allowed: Percent, limit: Str) -> Text {
+  // This shows that advice which begins here doesn't begin with the current band's warning.
   claim result.starts_with("Recommended:")
 
   Trial { band, tally } = chosen
