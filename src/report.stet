@@ -1,9 +1,10 @@
 // Words the comparison of the bands, and the recommendation.
 import unicode { Align }
 import ./bands { Band }
-import ./campaign { Ending }
 import ./choice { Percent }
+import ./comparison
 import ./dip
+import ./figures { amount }
 import ./median
 import ./mission { Craft, Mission, Plan }
 import ./trial { Tally, Trial }
@@ -20,17 +21,14 @@ pub fn text(
   // The advice and the altitudes are for that trial's band, and there are none without one.
   claim before recommendation(advised, _, _) { best is some(at) and identical(advised, trials[at]) }
   claim before corridor(_, band) { best is some(at) and identical(band, trials[at].band) }
-  claim before comparison(shown, marked, judged_by, _) {
+  claim before comparison.rows(shown, marked, judged_by, _) {
     identical(shown, trials) and marked == best and judged_by == allowed
   }
 
   // The report has the whole advice.
   claim result.ends_with(advice(mission, trials, best, allowed, current))
 
-  has_walk_out = mission.plan.has_walk_out()
-  rows = comparison(trials, best, allowed, has_walk_out)
-  aligns = [Align.left][..] + List.filled(columns(has_walk_out) - 1, Align.right)
-  table = unicode.format_table(headings(has_walk_out) + rows, aligns)
+  table = comparison.text(trials, best, allowed, mission.plan.has_walk_out())
   "{table}\n{advice(mission, trials, best, allowed, current)}"
 }
 
@@ -67,92 +65,6 @@ fn advice(
   lines.add("\n{corridor(mission, chosen.band)}")
   lines.add(start_warning(mission.plan))
   lines
-}
-
-// Returns how many of the table's columns have headings.
-fn columns(has_walk_out: Bool) -> Int {
-  if has_walk_out { 12 } else { 10 }
-}
-
-fn headings(has_walk_out: Bool) -> List<List<Text>> {
-  var upper: List<Text> = ["band", "weeks", "weeks", "fuel kg", "fuel kg"]
-  var lower: List<Text> = ["W/cm²", "mean", "worst", "mean", "worst"]
-  if has_walk_out {
-    upper.append(["walk-out", "lifetime"])
-    lower.append(["mean days", "worst hours"])
-  }
-
-  upper.append(["", "over-", "out of", "", "out of"])
-  lower.append(["finished", "heated", "fuel", "crashed", "time"])
-  [upper, lower]
-}
-
-// Returns a row of cells for each trial. The marks come after those that have headings.
-fn comparison(
-  trials: [Trial],
-  best: Size?,
-  allowed: Percent,
-  has_walk_out: Bool,
-) -> List<List<Text>> {
-  // Each row names its band. Only the chosen one is marked as recommended, and just those that
-  // won't do are marked as too risky.
-  spec marks = columns(has_walk_out)
-  claim result.size == trials.size
-  claim every at, row in result {
-    row.size >= marks
-      and row[0] == "{trials[at].band}"
-      and row[marks..].has("recommended") == (best == at)
-      and row[marks..].has("too risky") == not choice.will_do(trials[at].tally, allowed)
-  }
-
-  List.filled_by(trials.size, at => row_of(trials[at], best == at, allowed, has_walk_out))
-}
-
-fn row_of(trial: Trial, is_best: Bool, allowed: Percent, has_walk_out: Bool) -> List<Text> {
-  spec marks = columns(has_walk_out)
-  claim result.size >= marks and result[0] == "{trial.band}"
-  claim result[marks..].has("recommended") == is_best
-  claim result[marks..].has("too risky") == not choice.will_do(trial.tally, allowed)
-
-  Trial { band, tally } = trial
-  var numbers: List<F64> = [
-    tally.mean_weeks(),
-    tally.most_weeks,
-    tally.mean_fuel(),
-    tally.most_fuel,
-  ]
-  if has_walk_out {
-    numbers.append([tally.mean_walk_out_days(), tally.least_lifetime_hours])
-  }
-
-  var row: List<Text> = ["{band}"]
-  for number in numbers {
-    row.push(if tally.finished == 0 { "-" } else { amount(number) })
-  }
-
-  for ending in Ending.all { row.push(share(tally.count(ending), tally.flown())) }
-  if is_best { row.push("recommended") }
-  if not choice.is_acceptable(tally, allowed) { row.push("too risky") }
-  row
-}
-
-// A small craft burns grams, so a number under 1 gets more places.
-pub fn amount(number: F64) -> Text {
-  number.to_fixed(if number < 1.0 { 3 } else { 1 })
-}
-
-// Rounding never hides a failure, by showing a few campaigns as none or nearly all as all.
-fn share(count: Int, of: Int) -> Text {
-  if count == 0 { return "0" }
-  if count == of { return "100%" }
-  percent = 100.0 * F64(count) / F64(of)
-  if percent < 0.01 {
-    "<0.01%"
-  } else if percent > 99.99 {
-    ">99.99%"
-  } else {
-    "{percent.to_fixed(2)}%"
-  }
 }
 
 fn current_warning(trials: [Trial], allowed: Percent, current: Size?) -> Text {

@@ -203,9 +203,6 @@ test "the highest altitude stays until the lowest is printed above it" {
     == expected.join(" ")
 }
 
-expect share(1, 1_000_000) == "<0.01%"
-expect share(999_999, 1_000_000) == ">99.99%"
-
 // Returns a report that recommends this band, however it would really fly.
 fn recommending(mission: Mission, band: Band, current: Size? = none) -> Text {
   text(mission, [Trial { band, tally: Tally { finished: 1000 } }], 0, 1, current)

@@ -5,9 +5,9 @@ import parallel
 import ./bands { Band }
 import ./campaign { Ending }
 import ./choice { Current, Percent }
+import ./figures { amount }
 import ./mission { Mission }
 import ./quick_campaign { Course }
-import ./report { amount }
 import ./survey { Estimate }
 import ./trial { Tally, Trial }
 

@@ -1,6 +1,7 @@
 import random
 import ./air { Air }
 import ./mission { Craft, Plan }
+import ./report
 import /test/support/samples
 
 fn report_on(mission: Mission, trials: [Trial], allowed: Percent) -> Text {
