@@ -87,7 +87,7 @@ data Seen { sure: [Int; 5] = [0; 5], unsure: [Int; 5] = [0; 5] }
 
 fn compare(edit seen: Seen, seed: Int) {
   var rng = random.new(seed)
-  (drawn, drawn_band) = samples.any_study(edit rng, between(edit rng, 10.0, 2000.0))
+  (drawn, drawn_band) = samples.any_likely_mission(edit rng, between(edit rng, 10.0, 2000.0))
   if Course.of(drawn, drawn_band) is none { return }
 
   laps = history(drawn, drawn_band, seed)
@@ -115,7 +115,7 @@ fn compare(edit seen: Seen, seed: Int) {
 fn compare_laps(seed: Int) -> Int {
   var rng = random.new(seed)
   laps = between(edit rng, 3.0, if rng.below(100) == 0 { 80_000.0 } else { 300.0 })
-  (mission, band) = samples.any_odd_study(edit rng, laps)
+  (mission, band) = samples.any_odd_mission(edit rng, laps)
   in_step.compare(mission, band, seed, share_of_bounds) catch e {
     fail error.other("seed {seed}: {e}, in {band} of {mission}")
   }

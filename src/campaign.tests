@@ -129,12 +129,7 @@ test "a walk-out's burn needs fuel, and stops at the top of the air" {
 // The claim lets off a pass that leaves the periapsis above the air, and this doesn't.
 test "no burn of a walk-out lowers the periapsis, in a generated mission" (seed: Int) {
   var rng = random.new(seed)
-  (drawn, drawn_band) = if rng.below(2) == 0 {
-    samples.any_study(edit rng, 30.0)
-  } else {
-    samples.any_odd_study(edit rng, 30.0)
-  }
-
+  (drawn, drawn_band) = samples.any_mission(edit rng, 30.0)
   mission = samples.with_minimum(drawn, samples.between(edit rng, 1.0, 999.0))
   var campaign = Campaign.new(mission, seed, 0), has_begun = false
   while campaign.ending() is none {

@@ -51,7 +51,7 @@ test "it tells the endings apart when several are close" {
 
 test "what it's sure of in a generated mission is right" (seed: Int) {
   var rng = random.new(seed)
-  (mission, band) = samples.any_study(edit rng, 100.0)
+  (mission, band) = samples.any_likely_mission(edit rng, 100.0)
   _ = compare(mission, band, seed)
 }
 
@@ -62,7 +62,7 @@ test "the heat, orbit, fuel and time are within their bounds at every lap of the
 
 test "so they are in a generated mission" (seed: Int) {
   var rng = random.new(seed)
-  (mission, band) = samples.any_study(edit rng, 100.0)
+  (mission, band) = samples.any_likely_mission(edit rng, 100.0)
   _ = in_step.compare(mission, band, seed)
 }
 

@@ -10,11 +10,6 @@ fn report_on(tally: Tally, allowed: Percent, min_hours: F64 = 0.0) -> Text {
   text(mission, trials, choice.recommend(trials, allowed), allowed)
 }
 
-fn any_study(edit rng: random.Rng, laps: F64) -> (Mission, Band) {
-  if rng.below(2) == 0 { return samples.any_study(edit rng, laps) }
-  samples.any_odd_study(edit rng, laps)
-}
-
 test "each number is in its own column" {
   tally = Tally {
     finished: 90,
@@ -130,7 +125,7 @@ test "the altitudes are for the apoapsis that's printed, which is above the air"
 test "each printed altitude is safe to fly, and a tenth of a km lower isn't" (seed: Int) {
   set_time_limit(120s)
   var rng = random.new(seed)
-  (mission, drawn) = any_study(edit rng, 300.0)
+  (mission, drawn) = samples.any_mission(edit rng, 300.0)
   factor = samples.between(edit rng, 0.1, 100.0)
   band = Band { low: drawn.low * factor, high: drawn.high * factor }
   (limit, top) = (mission.craft.heating_limit_w_cm2, F64(mission.air.top_km))
@@ -182,7 +177,7 @@ test "each printed lowest altitude leaves the minimum lifetime, and is raised no
 ) {
   set_time_limit(120s)
   var rng = random.new(seed)
-  (mission, band) = any_study(edit rng, 300.0)
+  (mission, band) = samples.any_mission(edit rng, 300.0)
   expect_lasting_row(mission, band, samples.between(edit rng, 0.5, 999.0), rng.below(5))
 }
 
@@ -213,7 +208,7 @@ test "any recommendation ends with just where its campaigns began, in the fewest
 ) {
   set_time_limit(120s)
   var rng = random.new(seed)
-  (drawn, band) = any_study(edit rng, 10.0)
+  (drawn, band) = samples.any_mission(edit rng, 10.0)
   mission = samples.with_minimum(drawn, [0.0, 48.0][rng.below(2)])
   last = recommending(mission, band, [none, some(0)][rng.below(2)]).lines().last() else ""
   shown = last.words().get(9) else ""
@@ -234,7 +229,7 @@ test "a band is warned of just when most passes miss it, in the plain model's me
 ) {
   set_time_limit(120s)
   var rng = random.new(seed)
-  (drawn, band) = any_study(edit rng, 10.0)
+  (drawn, band) = samples.any_mission(edit rng, 10.0)
   mission = samples.with_minimum(drawn, [0.0, samples.between(edit rng, 1.0, 999.0)][rng.below(2)])
   verdicts = [0.997, 1.0, 1.003].map(factor => {
     passes = plain_campaign.steady_passes(mission, band, factor)
@@ -249,7 +244,7 @@ test "no advice allows more heat than the panels take, and only a band over the 
 ) {
   set_time_limit(120s)
   var rng = random.new(seed)
-  (mission, _) = any_study(edit rng, 10.0)
+  (mission, _) = samples.any_mission(edit rng, 10.0)
   limit = mission.craft.heating_limit_w_cm2
   high = each(limit, limit.nextafter(2000.0), limit * samples.between(edit rng, 0.1, 10.0))
   lines =

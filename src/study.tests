@@ -25,7 +25,7 @@ test "the report is the one from flying every campaign in full" {
 
 test "so is the report on a generated mission" (seed: Int) {
   var rng = random.new(seed)
-  (mission, drawn) = samples.any_study(edit rng, 40.0)
+  (mission, drawn) = samples.any_likely_mission(edit rng, 40.0)
   all = [drawn, Band { ..drawn, high: drawn.high * samples.between(edit rng, 1.0, 2.0) }]
   expect_same_report(mission, all, seed, 1 + rng.below(48), 100)
 }
@@ -81,7 +81,7 @@ test "a saving that equals what a change is worth, or is a hair more, is judged 
 test "naming a current band changes no band's numbers" (seed: Int) {
   set_time_limit(120s)
   var rng = random.new(seed)
-  (mission, drawn) = samples.any_study(edit rng, 40.0)
+  (mission, drawn) = samples.any_likely_mission(edit rng, 40.0)
   all = [drawn, Band { ..drawn, high: drawn.high * samples.between(edit rng, 1.0, 2.0) }]
   (campaigns, current) = (1 + rng.below(48), Current { at: rng.below(2), worth: 0.0 })
 

@@ -25,6 +25,6 @@ test "a survey has the counts and the worst cases of flying every campaign in fu
 
 test "so has a survey of a generated mission" (seed: Int) {
   var rng = random.new(seed)
-  (mission, band) = samples.any_study(edit rng, 40.0)
+  (mission, band) = samples.any_likely_mission(edit rng, 40.0)
   expect_agreement(mission, [band, Band { ..band, high: 1.5 * band.high }], seed, lanes)
 }

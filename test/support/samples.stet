@@ -53,7 +53,7 @@ pub fn between(edit rng: Rng, low: F64, high: F64) -> F32 {
 
 // Draws a mission and a band that have a fair chance of each ending. Most can be estimated, and
 // some are just outside what can. Its campaigns take about `laps` laps or fewer.
-pub fn any_study(edit rng: Rng, laps: F64) -> (Mission, Band) {
+pub fn any_likely_mission(edit rng: Rng, laps: F64) -> (Mission, Band) {
   heating = between(edit rng, 0.002, 2.0)
   width = between(edit rng, 1.05, 4.0)
   scale_height_km = between(edit rng, 4.8, 17.0)
@@ -104,7 +104,7 @@ fn toward_ends(edit rng: Rng, low: F64, high: F64) -> F32 {
 }
 
 // Draws a mission and a band from all that can be estimated, however unlikely, and a little beyond.
-pub fn any_odd_study(edit rng: Rng, laps: F64) -> (Mission, Band) {
+pub fn any_odd_mission(edit rng: Rng, laps: F64) -> (Mission, Band) {
   heating = toward_ends(edit rng, 0.00025, 200.0)
   width = 1.0 + toward_ends(edit rng, 1e-4, 1000.0)
   scale_height_km = toward_ends(edit rng, 5.3, 15.9)
@@ -145,4 +145,13 @@ pub fn any_odd_study(edit rng: Rng, laps: F64) -> (Mission, Band) {
   }
 
   (Mission { craft, air, plan }, Band { low: heating / width, high: heating * width })
+}
+
+// Draws a likely mission or an odd one, with even chances.
+pub fn any_mission(edit rng: Rng, laps: F64) -> (Mission, Band) {
+  if rng.below(2) == 0 {
+    any_likely_mission(edit rng, laps)
+  } else {
+    any_odd_mission(edit rng, laps)
+  }
 }
