@@ -1,9 +1,8 @@
 // Words the comparison of the bands, and the recommendation.
-import unicode { Align }
+import ./altitudes
 import ./bands { Band }
 import ./choice { Percent }
 import ./comparison
-import ./dip
 import ./figures { amount }
 import ./median
 import ./mission { Craft, Mission, Plan }
@@ -20,7 +19,7 @@ pub fn text(
 ) -> Text {
   // The advice and the altitudes are for that trial's band, and there are none without one.
   claim before recommendation(advised, _, _) { best is some(at) and identical(advised, trials[at]) }
-  claim before corridor(_, band) { best is some(at) and identical(band, trials[at].band) }
+  claim before altitudes.text(_, band) { best is some(at) and identical(band, trials[at].band) }
   claim before comparison.rows(shown, marked, judged_by, _) {
     identical(shown, trials) and marked == best and judged_by == allowed
   }
@@ -62,7 +61,7 @@ fn advice(
   if chosen.band.high > mission.craft.heating_limit_w_cm2 { lines.add(heat_warning(mission.craft)) }
   lines.add(miss_warning(mission, chosen.band))
   lines.add(walk_out_advice(mission.plan))
-  lines.add("\n{corridor(mission, chosen.band)}")
+  lines.add("\n{altitudes.text(mission, chosen.band)}")
   lines.add(start_warning(mission.plan))
   lines
 }
@@ -135,40 +134,6 @@ fn walk_out_advice(plan: Plan) -> Text {
   hours = plan.min_lifetime_hours.without_exponent()
   "Once the lifetime is under {hours} hours, only raise the periapsis.\n"
 }
-
-// People fly these numbers as they're printed. So each altitude is for the rounded apoapsis, is
-// rounded up, and stays under the heating limit even if the band doesn't.
-fn corridor(mission: Mission, band: Band) -> Text {
-  (start, target) = (mission.plan.start_apoapsis_km, mission.plan.target_apoapsis_km)
-  above_the_air = mission.air.top_km.floor() + 1.0
-  var rows: List<List<Text>> = [["apoapsis", "no higher than", "no lower than", "fails below"]]
-  for quarters in 0..=4 {
-    apoapsis = max((start * (target / start).pow(F32(quarters) / 4.0)).round(), above_the_air)
-    rows.push(corridor_row(mission, band, apoapsis))
-  }
-
-  table = unicode.format_table(rows, List.filled(4, Align.right))
-  "How low to dip, in km, if the air is at its median:\n{table}"
-}
-
-fn corridor_row(mission: Mission, band: Band, apoapsis: F32) -> List<Text> {
-  (limit, lifetime) = (mission.craft.heating_limit_w_cm2, mission.plan.min_lifetime_seconds())
-  highest = round_up(dip.lowest(min(band.low, limit), apoapsis, mission))
-  lowest_for_heat = round_up(dip.lowest(min(band.high, limit), apoapsis, mission))
-  lowest = round_up(dip.lowest(min(band.high, limit), apoapsis, mission, lifetime))
-  fails_below = round_up(dip.lowest(limit, apoapsis, mission))
-
-  var row: List<Text> = [
-    apoapsis.to_fixed(0),
-    if highest < lowest { "-" } else { highest.to_fixed(1) },
-    lowest.to_fixed(1),
-    fails_below.to_fixed(1),
-  ]
-  if lowest > lowest_for_heat { row.push("walk-out") }
-  row
-}
-
-fn round_up(altitude: F32) -> F64 { (F64(altitude) * 10.0).ceil() / 10.0 }
 
 // A first pass knows nothing of the air yet, so the first row of altitudes is no place to start.
 fn start_warning(plan: Plan) -> Text {

@@ -1,6 +1,5 @@
 import random
 import ./campaign { Campaign }
-import /test/support/plain
 import /test/support/plain_campaign
 import /test/support/samples
 
@@ -77,127 +76,6 @@ test "the minimum lifetime ends the recommendation, after the warning, as it was
   expect lines[9] == ""
 }
 
-// Returns the numbers in each row of the table of altitudes, as someone would read them.
-fn printed_corridor(mission: Mission, band: Band) -> List<List<F64>> {
-  corridor(mission, band)
-    .lines()[2..]
-    .map(line => line.words().map(word => word.to_float() else panic("it's a number")))
-}
-
-// Flies the craft through air that's `factor` times the median, by the plain integrator.
-fn plain_pass(mission: Mission, periapsis: F64, apoapsis: F64, factor: F64 = 1.0) -> plain.Flown? {
-  plain.fly(plain_lap(mission, periapsis, apoapsis, factor))
-}
-
-// Returns the hours of lifetime that such a pass leaves, which are 0 after a crash.
-fn plain_lifetime(mission: Mission, periapsis: F64, apoapsis: F64, factor: F64) -> F64 {
-  lap = plain_lap(mission, periapsis, apoapsis, factor)
-  plain.lifetime(lap, plain.fly(lap) else return 0.0)
-}
-
-fn plain_lap(mission: Mission, periapsis: F64, apoapsis: F64, factor: F64) -> plain.Lap {
-  Mission { craft, air, .. } = mission
-  scale_height = F64(air.scale_height_km)
-  median = F64(air.density_kg_m3) * ((F64(air.at_altitude_km) - periapsis) / scale_height).exp()
-  drag = 0.5 * F64(craft.drag_coefficient) * F64(craft.area_m2) / F64(craft.mass_kg)
-  top = F64(air.top_km)
-  plain.Lap { periapsis, apoapsis, drag, density: factor * median, scale_height, top }
-}
-
-test "a band that goes over the limit doesn't let the craft dip to where it overheats" {
-  for row in printed_corridor(samples.orbiter(), Band { low: 0.03, high: 0.7 }) {
-    expect row[2] == row[3]
-  }
-}
-
-test "a pass at the example's lowest printed altitudes doesn't overheat or crash" {
-  row = printed_corridor(samples.orbiter(), Band { low: 0.075, high: 0.3 })[each(0..5)]
-  expect plain_pass(samples.orbiter(), row[3], row[0]) is some(flown) and flown.heating <= 0.6
-}
-
-test "the altitudes are for the apoapsis that's printed, which is above the air" {
-  mission = samples.short_mission([("450", each("200.4", "201.4"))])
-  row = printed_corridor(mission, Band { low: 0.075, high: 0.3 })[4]
-  expect row[0] == 201.0 and plain_pass(mission, row[3], row[0]) is not none
-}
-
-// The thinner and the thicker air, and the 0.2%, are the integrator's tolerance.
-test "each printed altitude is safe to fly, and a tenth of a km lower isn't" (seed: Int) {
-  set_time_limit(120s)
-  var rng = random.new(seed)
-  (mission, drawn) = samples.any_mission(edit rng, 300.0)
-  factor = samples.between(edit rng, 0.1, 100.0)
-  band = Band { low: drawn.low * factor, high: drawn.high * factor }
-  (limit, top) = (mission.craft.heating_limit_w_cm2, F64(mission.air.top_km))
-  row = printed_corridor(mission, band)[rng.below(5)]
-  expect row[0] > top
-  for at, heating in [band.low, band.high, limit] {
-    (altitude, most) = (row[1 + at], F64(min(heating, limit)))
-    if altitude < top {
-      expect plain_pass(mission, altitude, row[0], 0.997) is some(flown)
-        and flown.heating <= 1.002 * most
-    }
-
-    // The search itself may be a meter high.
-    if plain_pass(mission, min(altitude - 0.101, top), row[0], 1.003) is some(lower) {
-      expect lower.heating >= 0.998 * most
-    }
-  }
-}
-
-fn cell_number(cell: Str) -> F64 { cell.to_float() else panic("it's a number") }
-
-// Holds a row with a minimum lifetime to the same row without one, and to the plain integrator.
-fn expect_lasting_row(mission: Mission, band: Band, hours: F64, at: Int) {
-  before = corridor(mission, band).lines()[2 + at].words().map(word => "{word}")
-  row = corridor(samples.with_minimum(mission, hours), band)
-    .lines()[2 + at]
-    .words()
-    .map(word => "{word}")
-  (apoapsis, lowest, top) = (cell_number(row[0]), cell_number(row[2]), F64(mission.air.top_km))
-  if lowest < top {
-    expect plain_lifetime(mission, lowest, apoapsis, 0.997) >= 0.995 * hours
-    expect plain_pass(mission, lowest, apoapsis, 0.997) is some(flown)
-      and flown.heating <= 1.002 * F64(min(band.high, mission.craft.heating_limit_w_cm2))
-  }
-
-  if lowest <= cell_number(before[2]) {
-    expect row == before
-    return
-  }
-
-  highest = if cell_number(before[1]) < lowest { "-" } else { before[1] }
-  expect row == [before[0], highest, row[2], before[3], "walk-out"]
-  expect plain_lifetime(mission, min(lowest - 0.101, top), apoapsis, 1.003) < 1.005 * hours
-}
-
-// The 0.5% is the integrator's tolerance for a lap's time.
-test "each printed lowest altitude leaves the minimum lifetime, and is raised no further" (
-  seed: Int,
-) {
-  set_time_limit(120s)
-  var rng = random.new(seed)
-  (mission, band) = samples.any_mission(edit rng, 300.0)
-  expect_lasting_row(mission, band, samples.between(edit rng, 0.5, 999.0), rng.below(5))
-}
-
-test "so it does from an apoapsis that's barely above the air" {
-  top = `"top_km": ` + each("200", "200.9", "200.99") + `, "scale_height_km"`
-  mission = samples.short_mission([("450", "201"), (`"scale_height_km"`, top)])
-  expect_lasting_row(mission, Band { low: 0.075, high: 0.3 }, each(1.0, 48.0, 1000.0), 4)
-}
-
-test "the highest altitude stays until the lowest is printed above it" {
-  (hours, expected) = each(
-    (1.0, ["450", "106.7", "97.4", "93.0"][..]),
-    (15.3, ["450", "106.7", "106.7", "93.0", "walk-out"][..]),
-    (15.55, ["450", "-", "106.8", "93.0", "walk-out"][..]),
-  )
-  mission = samples.with_minimum(samples.orbiter(), hours)
-  expect corridor_row(mission, Band { low: 0.075, high: 0.3 }, 450.0).join(" ")
-    == expected.join(" ")
-}
-
 // Returns a report that recommends this band, however it would really fly.
 fn recommending(mission: Mission, band: Band, current: Size? = none) -> Text {
   text(mission, [Trial { band, tally: Tally { finished: 1000 } }], 0, 1, current)
@@ -253,7 +131,7 @@ test "no advice allows more heat than the panels take, and only a band over the 
   // Each of these lines ends with the most heat that it allows.
   tops = lines
     .filter_map(line => line.strip_suffix(" W/cm²."))
-    .map(line => F32(cell_number(line.words().last() else "")))
+    .map(line => line.words().last()?.to_f32() else panic("it's a number"))
   expect tops == if high > limit { [high, limit][..] } else { [high][..] }
 }
 
