@@ -57,9 +57,9 @@ fn main() -> u8 {
 
   // The band that it marks is the one that `recommend` chose from the trials that it shows.
   claim before report.text(_, shown, chosen, allowed, current_at) {
-    last choice.recommend(ranked, limit, now) returned pick
+    last choice.recommend(ranked, held_to, now) returned pick
       and identical(ranked, shown)
-      and limit == allowed
+      and held_to == allowed
       and pick == chosen
       and now?.at == current_at
   }
