@@ -123,10 +123,12 @@ fn main() {
   compare_campaigns(samples.with_minimum(samples.orbiter(), 200.0), 12)
 
   // Campaign 63 ends a lap 1 m above the target, where the plain model is just below it.
-  low = samples.with_minimum(samples.short_mission([("450", "300")]), 48.0)
+  var low = samples.with_minimum(samples.short_mission(), 48.0)
+  low.plan.target_apoapsis_km = 300.0
   compare_campaigns(low, 3 * lanes, target_room: 0.002)
 
   // This craft brakes in a few hard passes, and often crashes. Their times are only good to 0.5%.
-  hard = samples.short_mission([(`"area_m2": 25`, `"area_m2": 250`)])
+  var hard = samples.short_mission()
+  hard.craft.area_m2 = 250.0
   compare_campaigns(hard, 3 * lanes, time_share: 0.005)
 }

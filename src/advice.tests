@@ -84,7 +84,7 @@ test "no advice allows more heat than the panels take, and only a band over the 
 }
 
 test "the warnings are of the sample, the limit and the misses in turn, and then comes the walk-out" {
-  mission = samples.with_minimum(samples.short_mission([]), 1000.0)
+  mission = samples.with_minimum(samples.short_mission(), 1000.0)
   trials = [Trial { band: Band { low: 0.5, high: 0.7 }, tally: Tally { finished: 100 } }]
   expect text(mission, trials, 0, 1, none).lines()[2..8].join("\n") == """
     It failed in 0 of 100 campaigns, and 1% may fail.
@@ -141,7 +141,7 @@ test "the advice says that the current band is too risky just when its row does,
   trials = trials_of(others[..at] + [now] + others[at..])
   allowed: Percent = each(0, 50, 100)
   best = choice.recommend(trials, allowed, choice.Current { at, worth: 1.0 })
-  lines = report.text(samples.short_mission([]), trials, best, allowed, at).lines()
+  lines = report.text(samples.short_mission(), trials, best, allowed, at).lines()
   under = lines[trials.size + 3..]
   is_risky = lines[2 + at].ends_with("too risky")
   expect under.count(line => line.contains("risky")) == Int(is_risky)

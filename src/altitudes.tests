@@ -63,7 +63,8 @@ test "a pass at the example's lowest printed altitudes doesn't overheat or crash
 }
 
 test "the altitudes are for the apoapsis that's printed, which is above the air" {
-  mission = samples.short_mission([("450", each("200.4", "201.4"))])
+  var mission = samples.short_mission()
+  mission.plan.target_apoapsis_km = each(200.4, 201.4)
   row = printed_rows(mission, Band { low: 0.075, high: 0.3 })[4]
   expect row.apoapsis == 201.0 and plain_pass(mission, row.fails_below, row.apoapsis) is not none
 }
@@ -126,8 +127,9 @@ test "each printed lowest altitude leaves the minimum lifetime, and is raised no
 }
 
 test "the lowest altitude leaves the minimum lifetime from an apoapsis barely above the air" {
-  top = `"top_km": ` + each("200", "200.9", "200.99") + `, "scale_height_km"`
-  mission = samples.short_mission([("450", "201"), (`"scale_height_km"`, top)])
+  var mission = samples.short_mission()
+  mission.plan.target_apoapsis_km = 201.0
+  mission.air.top_km = each(200.0, 200.9, 200.99)
   expect_lasting_row(mission, Band { low: 0.075, high: 0.3 }, each(1.0, 48.0, 1000.0), 4)
 }
 

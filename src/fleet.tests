@@ -28,18 +28,21 @@ test "campaigns of different bands can share a fleet" {
     number,
   })
 
-  for at, outcome in fly_each(short_mission([]), 7, entries) {
-    expect fly(short_mission([]), entries[at].band, 7, at, 1) == [outcome]
+  for at, outcome in fly_each(short_mission(), 7, entries) {
+    expect fly(short_mission(), entries[at].band, 7, at, 1) == [outcome]
   }
 }
 
 test "a craft that's too light for its band crashes" {
-  feather = short_mission([(`"area_m2": 25`, `"area_m2": 25000`)])
+  var feather = short_mission()
+  feather.craft.area_m2 = 25_000.0
   expect fly(feather, band, 1, 0, 20).all(it => it.ending == :crashed)
 }
 
 test "a craft that digs for air and finds none hits the ground" {
-  vacuum = short_mission([("2e-8", "1e-20"), (`_km": 1000`, `_km": 100000`)])
+  var vacuum = short_mission()
+  vacuum.air.density_kg_m3 = 1e-20
+  vacuum.plan.start_apoapsis_km = 100_000.0
   expect fly(vacuum, band, 1, 0, 2).all(it => it.ending == :crashed)
 }
 
@@ -53,7 +56,8 @@ test "whole campaigns agree with a plain model" {
 
 test "so do campaigns that walk out" {
   set_time_limit(120s)
-  given = samples.with_minimum(short_mission([("450", "300")]), each(6.0, 48.0))
+  var given = samples.with_minimum(short_mission(), each(6.0, 48.0))
+  given.plan.target_apoapsis_km = 300.0
   outcomes = fly(given, band, 7, 0, 8)
   expect outcomes.any(it => it.ending == :finished and it.walk_out_seconds > 0.0)
   for outcome in outcomes {
@@ -62,7 +66,7 @@ test "so do campaigns that walk out" {
 }
 
 test "a campaign doesn't inherit the walk-out of the one that had its lane" {
-  given = samples.with_minimum(short_mission([]), 8.0)
+  given = samples.with_minimum(short_mission(), 8.0)
   crowd = fly(given, band, 7, 0, 2 * lanes + 3)
   for outcome in crowd { expect fly(given, band, 7, outcome.number, 1) == [outcome] }
   expect crowd.any(it => it.walk_out_seconds > 0.0) and crowd.any(it => it.walk_out_seconds == 0.0)

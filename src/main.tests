@@ -1,10 +1,12 @@
 // These tests run the real main on a simulated machine.
+import json
 import server/scenarios { CommandResult, run_command, start_command, write_file }
+import ./mission { Plan }
 import /test/support/samples
 
 fn with_tool(scene: fn()) {
   scenarios.run(main, autostart: false, () => {
-    write_file("short.json", samples.edited_json([("35000", "1000"), ("125", "110")]))
+    write_file("short.json", json.encode(samples.short_mission()))
     scene()
   })
 }
@@ -83,32 +85,30 @@ test "it exits with 3 if its output is lost" with scenarios {
   })
 }
 
-// The plan is JSON without its braces. The air doesn't scatter, so a band's campaigns are all
-// alike.
-fn steady_mission(plan: Str, fuel_kg: Int = 25) -> Text {
-  craft = `{"mass_kg": 1000, "area_m2": 25, "heating_limit_w_cm2": 0.6, "fuel_kg": ` + "{fuel_kg}}"
-  air = `{"density_kg_m3": 2e-08, "at_altitude_km": 110, "scale_height_km": 7, "pass_scatter": 0}`
-  `{"craft": ` + craft + `, "air": ` + air + `, "plan": {` + plan + "}}"
-}
-
 fn expect_steady_report(
-  plan: Str,
+  plan: Plan,
   options: Str,
   stdout: Str,
   exit_code: u8 = 0,
-  fuel_kg: Int = 25,
+  fuel_kg: F32 = 25.0,
 ) {
   with_tool(() => {
-    write_file("mission.json", steady_mission(plan, fuel_kg))
+    var given = samples.steady_mission(plan)
+    given.craft.fuel_kg = fuel_kg
+    write_file("mission.json", json.encode(given))
     expect run_command("mission.json -n 1000 {options}") == CommandResult { exit_code, stdout }
   })
 }
 
 test "a walk-out saves a hot band that would crash on the way to a low orbit" with scenarios {
-  plan = """
-    "start_periapsis_km": 110, "start_apoapsis_km": 2900, "target_apoapsis_km": 300,
-    "max_weeks": 10, "min_lifetime_hours": 48
-    """
+  plan = Plan {
+    start_periapsis_km: 110.0,
+    start_apoapsis_km: 2900.0,
+    target_apoapsis_km: 300.0,
+    max_weeks: 10.0,
+    min_lifetime_hours: 48.0,
+  }
+
   stdout = """
     band       weeks  weeks  fuel kg  fuel kg   walk-out     lifetime             over-  out of           out of
     W/cm²       mean  worst     mean    worst  mean days  worst hours  finished  heated    fuel  crashed    time
@@ -134,10 +134,14 @@ test "a walk-out saves a hot band that would crash on the way to a low orbit" wi
 }
 
 test "a minimum of 0 is no walk-out" with scenarios {
-  plan = """
-    "start_periapsis_km": 110, "start_apoapsis_km": 2900, "target_apoapsis_km": 300,
-    "max_weeks": 10, "min_lifetime_hours": 0
-    """
+  plan = Plan {
+    start_periapsis_km: 110.0,
+    start_apoapsis_km: 2900.0,
+    target_apoapsis_km: 300.0,
+    max_weeks: 10.0,
+    min_lifetime_hours: 0.0,
+  }
+
   stdout = """
     band       weeks  weeks  fuel kg  fuel kg             over-  out of           out of
     W/cm²       mean  worst     mean    worst  finished  heated    fuel  crashed    time
@@ -163,10 +167,14 @@ test "a minimum of 0 is no walk-out" with scenarios {
 
 test "a minimum that's never reached adds the columns and the advice, and changes no flight"
     with scenarios {
-  plan = """
-    "start_periapsis_km": 110, "start_apoapsis_km": 2900, "target_apoapsis_km": 750,
-    "max_weeks": 10, "min_lifetime_hours": 2
-    """
+  plan = Plan {
+    start_periapsis_km: 110.0,
+    start_apoapsis_km: 2900.0,
+    target_apoapsis_km: 750.0,
+    max_weeks: 10.0,
+    min_lifetime_hours: 2.0,
+  }
+
   stdout = """
     band      weeks  weeks  fuel kg  fuel kg   walk-out     lifetime             over-  out of           out of
     W/cm²      mean  worst     mean    worst  mean days  worst hours  finished  heated    fuel  crashed    time
@@ -191,10 +199,15 @@ test "a minimum that's never reached adds the columns and the advice, and change
 }
 
 test "a walk-out can begin after the first pass" with scenarios {
-  plan = """
-    "start_periapsis_km": 98, "start_apoapsis_km": 1350, "target_apoapsis_km": 400,
-    "max_weeks": 10, "max_correction_km": 10, "min_lifetime_hours": 36.5
-    """
+  plan = Plan {
+    start_periapsis_km: 98.0,
+    start_apoapsis_km: 1350.0,
+    target_apoapsis_km: 400.0,
+    max_weeks: 10.0,
+    max_correction_km: 10.0,
+    min_lifetime_hours: 36.5,
+  }
+
   stdout = """
     band       weeks  weeks  fuel kg  fuel kg   walk-out     lifetime             over-  out of           out of
     W/cm²       mean  worst     mean    worst  mean days  worst hours  finished  heated    fuel  crashed    time
@@ -220,10 +233,15 @@ test "a walk-out can begin after the first pass" with scenarios {
 }
 
 test "the largest correction limits a walk-out's burns" with scenarios {
-  plan = """
-    "start_periapsis_km": 104, "start_apoapsis_km": 900, "target_apoapsis_km": 400,
-    "max_weeks": 10, "max_correction_km": 0.25, "min_lifetime_hours": 48
-    """
+  plan = Plan {
+    start_periapsis_km: 104.0,
+    start_apoapsis_km: 900.0,
+    target_apoapsis_km: 400.0,
+    max_weeks: 10.0,
+    max_correction_km: 0.25,
+    min_lifetime_hours: 48.0,
+  }
+
   stdout = """
     band       weeks  weeks  fuel kg  fuel kg   walk-out     lifetime             over-  out of           out of
     W/cm²       mean  worst     mean    worst  mean days  worst hours  finished  heated    fuel  crashed    time
@@ -248,10 +266,14 @@ test "the largest correction limits a walk-out's burns" with scenarios {
 }
 
 test "a walk-out's time counts toward the deadline" with scenarios {
-  plan = """
-    "start_periapsis_km": 110, "start_apoapsis_km": 3400, "target_apoapsis_km": 250,
-    "max_weeks": 1.5, "min_lifetime_hours": 48
-    """
+  plan = Plan {
+    start_periapsis_km: 110.0,
+    start_apoapsis_km: 3400.0,
+    target_apoapsis_km: 250.0,
+    max_weeks: 1.5,
+    min_lifetime_hours: 48.0,
+  }
+
   stdout = """
     band       weeks  weeks  fuel kg  fuel kg   walk-out     lifetime             over-  out of           out of
     W/cm²       mean  worst     mean    worst  mean days  worst hours  finished  heated    fuel  crashed    time
@@ -267,20 +289,20 @@ test "a walk-out's time counts toward the deadline" with scenarios {
 
 test "a minimum lifetime outside 0 to 1,000 hours is bad input" with scenarios {
   with_tool(() => {
-    plan = """
-      "start_periapsis_km": 110, "start_apoapsis_km": 2900, "target_apoapsis_km": 300,
-      "max_weeks": 10, "min_lifetime_hours": {each("-1", "1000.5")}
-      """
-    expect run_command("-", input: steady_mission(plan))
+    input = samples.json_with(samples.short_mission(), "min_lifetime_hours", each("-1", "1000.5"))
+    expect run_command("-", input: input)
       == refused(`"plan.min_lifetime_hours": must be 0 to 1,000 hours`)
   })
 }
 
 test "it stays with the current band if a change saves less than a week" with scenarios {
-  plan = """
-    "start_periapsis_km": 110, "start_apoapsis_km": 3000, "target_apoapsis_km": 470,
-    "max_weeks": 10
-    """
+  plan = Plan {
+    start_periapsis_km: 110.0,
+    start_apoapsis_km: 3000.0,
+    target_apoapsis_km: 470.0,
+    max_weeks: 10.0,
+  }
+
   stdout = """
     band       weeks  weeks  fuel kg  fuel kg             over-  out of           out of
     W/cm²       mean  worst     mean    worst  finished  heated    fuel  crashed    time
@@ -307,10 +329,13 @@ test "it stays with the current band if a change saves less than a week" with sc
 
 test "a current band that isn't among those given is the last row, and is left for a larger saving"
     with scenarios {
-  plan = """
-    "start_periapsis_km": 110, "start_apoapsis_km": 3150, "target_apoapsis_km": 460,
-    "max_weeks": 10
-    """
+  plan = Plan {
+    start_periapsis_km: 110.0,
+    start_apoapsis_km: 3150.0,
+    target_apoapsis_km: 460.0,
+    max_weeks: 10.0,
+  }
+
   stdout = """
     band       weeks  weeks  fuel kg  fuel kg             over-  out of           out of
     W/cm²       mean  worst     mean    worst  finished  heated    fuel  crashed    time
@@ -337,10 +362,13 @@ test "a current band that isn't among those given is the last row, and is left f
 }
 
 test "a larger --worth keeps that band" with scenarios {
-  plan = """
-    "start_periapsis_km": 110, "start_apoapsis_km": 3250, "target_apoapsis_km": 480,
-    "max_weeks": 10
-    """
+  plan = Plan {
+    start_periapsis_km: 110.0,
+    start_apoapsis_km: 3250.0,
+    target_apoapsis_km: 480.0,
+    max_weeks: 10.0,
+  }
+
   stdout = """
     band       weeks  weeks  fuel kg  fuel kg             over-  out of           out of
     W/cm²       mean  worst     mean    worst  finished  heated    fuel  crashed    time
@@ -367,10 +395,13 @@ test "a larger --worth keeps that band" with scenarios {
 }
 
 test "the current band is found by its numbers, however they're spelled" with scenarios {
-  plan = """
-    "start_periapsis_km": 110, "start_apoapsis_km": 3150, "target_apoapsis_km": 460,
-    "max_weeks": 10
-    """
+  plan = Plan {
+    start_periapsis_km: 110.0,
+    start_apoapsis_km: 3150.0,
+    target_apoapsis_km: 460.0,
+    max_weeks: 10.0,
+  }
+
   stdout = """
     band       weeks  weeks  fuel kg  fuel kg             over-  out of           out of
     W/cm²       mean  worst     mean    worst  finished  heated    fuel  crashed    time
@@ -396,10 +427,13 @@ test "the current band is found by its numbers, however they're spelled" with sc
 }
 
 test "it stays with a current band that comes after one that's too risky" with scenarios {
-  plan = """
-    "start_periapsis_km": 110, "start_apoapsis_km": 3000, "target_apoapsis_km": 470,
-    "max_weeks": 10
-    """
+  plan = Plan {
+    start_periapsis_km: 110.0,
+    start_apoapsis_km: 3000.0,
+    target_apoapsis_km: 470.0,
+    max_weeks: 10.0,
+  }
+
   stdout = """
     band       weeks  weeks  fuel kg  fuel kg             over-  out of           out of
     W/cm²       mean  worst     mean    worst  finished  heated    fuel  crashed    time
@@ -426,10 +460,14 @@ test "it stays with a current band that comes after one that's too risky" with s
 }
 
 test "a change of band is worded the same with a walk-out" with scenarios {
-  plan = """
-    "start_periapsis_km": 110, "start_apoapsis_km": 2900, "target_apoapsis_km": 300,
-    "max_weeks": 10, "min_lifetime_hours": 48
-    """
+  plan = Plan {
+    start_periapsis_km: 110.0,
+    start_apoapsis_km: 2900.0,
+    target_apoapsis_km: 300.0,
+    max_weeks: 10.0,
+    min_lifetime_hours: 48.0,
+  }
+
   stdout = """
     band       weeks  weeks  fuel kg  fuel kg   walk-out     lifetime             over-  out of           out of
     W/cm²       mean  worst     mean    worst  mean days  worst hours  finished  heated    fuel  crashed    time
@@ -458,16 +496,19 @@ test "a change of band is worded the same with a walk-out" with scenarios {
 test "a current band that's out of order is bad input, and so is --worth without one"
     with scenarios {
   with_tool(() => {
-    plan = """
-      "start_periapsis_km": 110, "start_apoapsis_km": 2900, "target_apoapsis_km": 450,
-      "max_weeks": 10
-      """
+    plan = Plan {
+      start_periapsis_km: 110.0,
+      start_apoapsis_km: 2900.0,
+      target_apoapsis_km: 450.0,
+      max_weeks: 10.0,
+    }
+
     (options, named) = each(
       ("--current 0.3:0.075", "LOW:HIGH"),
       ("--worth 2", "--current"),
       ("--worth 1", "--current"),
     )
-    result = run_command("- {options}", input: steady_mission(plan))
+    result = run_command("- {options}", input: json.encode(samples.steady_mission(plan)))
     expect result.exit_code == 2 and result.stdout == "" and result.stderr.contains(named)
   })
 }
@@ -544,10 +585,13 @@ test "the help gives both options" with scenarios {
 }
 
 test "the report ends with the altitude that its failures were counted from" with scenarios {
-  plan = """
-    "start_periapsis_km": 112.5, "start_apoapsis_km": 3000, "target_apoapsis_km": 470,
-    "max_weeks": 10
-    """
+  plan = Plan {
+    start_periapsis_km: 112.5,
+    start_apoapsis_km: 3000.0,
+    target_apoapsis_km: 470.0,
+    max_weeks: 10.0,
+  }
+
   stdout = """
     band       weeks  weeks  fuel kg  fuel kg             over-  out of           out of
     W/cm²       mean  worst     mean    worst  finished  heated    fuel  crashed    time
@@ -571,10 +615,14 @@ test "the report ends with the altitude that its failures were counted from" wit
 }
 
 test "it warns of a band that the craft can't steer to" with scenarios {
-  plan = """
-    "start_periapsis_km": 106, "start_apoapsis_km": 3000, "target_apoapsis_km": 470,
-    "max_weeks": 10, "max_correction_km": 0
-    """
+  plan = Plan {
+    start_periapsis_km: 106.0,
+    start_apoapsis_km: 3000.0,
+    target_apoapsis_km: 470.0,
+    max_weeks: 10.0,
+    max_correction_km: 0.0,
+  }
+
   stdout = """
     band       weeks  weeks  fuel kg  fuel kg             over-  out of           out of
     W/cm²       mean  worst     mean    worst  finished  heated    fuel  crashed    time
@@ -600,10 +648,13 @@ test "it warns of a band that the craft can't steer to" with scenarios {
 }
 
 test "it warns of a band that goes over the heating limit" with scenarios {
-  plan = """
-    "start_periapsis_km": 110, "start_apoapsis_km": 3250, "target_apoapsis_km": 470,
-    "max_weeks": 10
-    """
+  plan = Plan {
+    start_periapsis_km: 110.0,
+    start_apoapsis_km: 3250.0,
+    target_apoapsis_km: 470.0,
+    max_weeks: 10.0,
+  }
+
   stdout = """
     band     weeks  weeks  fuel kg  fuel kg             over-  out of           out of
     W/cm²     mean  worst     mean    worst  finished  heated    fuel  crashed    time
@@ -629,10 +680,15 @@ test "it warns of a band that goes over the heating limit" with scenarios {
 
 test "that warning comes before the one for a missed band, and the walk-out's line after both"
     with scenarios {
-  plan = """
-    "start_periapsis_km": 106, "start_apoapsis_km": 900, "target_apoapsis_km": 470,
-    "max_weeks": 10, "max_correction_km": 0.01, "min_lifetime_hours": 24
-    """
+  plan = Plan {
+    start_periapsis_km: 106.0,
+    start_apoapsis_km: 900.0,
+    target_apoapsis_km: 470.0,
+    max_weeks: 10.0,
+    max_correction_km: 0.01,
+    min_lifetime_hours: 24.0,
+  }
+
   stdout = """
     band     weeks  weeks  fuel kg  fuel kg   walk-out     lifetime             over-  out of           out of
     W/cm²     mean  worst     mean    worst  mean days  worst hours  finished  heated    fuel  crashed    time
@@ -659,10 +715,13 @@ test "that warning comes before the one for a missed band, and the walk-out's li
 }
 
 test "a refusal says which way to look for other bands" with scenarios {
-  plan = """
-    "start_periapsis_km": 110, "start_apoapsis_km": 3000, "target_apoapsis_km": 470,
-    "max_weeks": 10
-    """
+  plan = Plan {
+    start_periapsis_km: 110.0,
+    start_apoapsis_km: 3000.0,
+    target_apoapsis_km: 470.0,
+    max_weeks: 10.0,
+  }
+
   stdout = """
     band       weeks  weeks  fuel kg  fuel kg             over-  out of           out of
     W/cm²       mean  worst     mean    worst  finished  heated    fuel  crashed    time
@@ -673,14 +732,17 @@ test "a refusal says which way to look for other bands" with scenarios {
     Other bands may do: try ones wider than 0.075:0.3, with -b.
 
     """
-  expect_steady_report(plan, "-b 0.075:0.3 -b 0.6:0.9", stdout, exit_code: 1, fuel_kg: 5)
+  expect_steady_report(plan, "-b 0.075:0.3 -b 0.6:0.9", stdout, exit_code: 1, fuel_kg: 5.0)
 }
 
 test "it says that the current band is too risky before it says to change" with scenarios {
-  plan = """
-    "start_periapsis_km": 110, "start_apoapsis_km": 3000, "target_apoapsis_km": 470,
-    "max_weeks": 10
-    """
+  plan = Plan {
+    start_periapsis_km: 110.0,
+    start_apoapsis_km: 3000.0,
+    target_apoapsis_km: 470.0,
+    max_weeks: 10.0,
+  }
+
   stdout = """
     band       weeks  weeks  fuel kg  fuel kg             over-  out of           out of
     W/cm²       mean  worst     mean    worst  finished  heated    fuel  crashed    time
@@ -707,10 +769,13 @@ test "it says that the current band is too risky before it says to change" with 
 }
 
 test "and before it says that no band is recommended" with scenarios {
-  plan = """
-    "start_periapsis_km": 110, "start_apoapsis_km": 3000, "target_apoapsis_km": 470,
-    "max_weeks": 10
-    """
+  plan = Plan {
+    start_periapsis_km: 110.0,
+    start_apoapsis_km: 3000.0,
+    target_apoapsis_km: 470.0,
+    max_weeks: 10.0,
+  }
+
   stdout = """
     band     weeks  weeks  fuel kg  fuel kg             over-  out of           out of
     W/cm²     mean  worst     mean    worst  finished  heated    fuel  crashed    time

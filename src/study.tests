@@ -19,7 +19,7 @@ const band = Band { low: 0.12, high: 0.3 }
 test "the report is the one from flying every campaign in full" {
   set_time_limit(120s)
   over_the_limit = Band { low: 0.5, high: 0.9 }  // It isn't estimated.
-  mission = each(samples.tight_mission(), samples.short_mission([]))
+  mission = each(samples.tight_mission(), samples.short_mission())
   expect_same_report(mission, [over_the_limit][..] + bands.spread_below(0.6), 3, each(1, 100), 20)
 }
 
@@ -61,14 +61,14 @@ test "so it is when roundings all lean one way, in a pass that's just over the l
 }
 
 test "bands that are too close to tell apart are flown in full, so the first wins a tie" {
-  limited = each(`"max_correction_km": 0, "max_weeks"`, `"max_correction_km": 1e-6, "max_weeks"`)
-  mission = samples.short_mission([(`"max_weeks"`, limited)])
+  var mission = samples.short_mission()
+  mission.plan.max_correction_km = each(0.0, 1e-6)
   all = [band, Band { low: 0.05, high: 0.1 }, band]
   expect run(mission, all, 1, 20, 100) == all.map(it => trial.run(mission, it, 1, 20))
 }
 
 test "a saving that equals what a change is worth, or is a hair more, is judged by full flights" {
-  mission = samples.short_mission([])
+  mission = samples.short_mission()
   all = [Band { low: 0.05, high: 0.1 }, band]
   seed = each(1..=3)
   full = all.map(it => trial.run(mission, it, seed, 20))
@@ -125,7 +125,7 @@ test "it needs none if there's no current band, or that's the quickest or too ri
 
 test "a sample settles a mean whose bound is too wide, unless it's far too wide" {
   set_time_limit(120s)
-  mission = samples.short_mission([])
+  mission = samples.short_mission()
   course = Course.of(mission, band) else panic("it's covered")
   estimate = survey.run(mission, [band], [course], 1, 3 * first_sample)[0]
   (full, finished) =

@@ -19,7 +19,7 @@ fn expect_agreement(mission: Mission, all: [Band], seed: Int, campaigns: Int) {
 test "a survey has the counts and the worst cases of flying every campaign in full" {
   set_time_limit(120s)
   all = [Band { low: 0.2, high: 0.6 }, Band { low: 0.12, high: 0.3 }, Band { low: 0.05, high: 0.2 }]
-  mission = each(samples.tight_mission(), samples.short_mission([]))
+  mission = each(samples.tight_mission(), samples.short_mission())
   expect_agreement(mission, all, 7, each(1, min_batch, 3 * min_batch + 5))
 }
 

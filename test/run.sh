@@ -20,6 +20,17 @@ expect_text() {
   grep -qF -- "$2" "$1" || { echo "expected '$2' in $1, but got: $(cat "$1")"; exit 1; }
 }
 
+# Prints the example, with each field that's named set to the number that follows its name.
+example_with() {
+  edits=
+  while [ $# -gt 0 ]; do
+    grep -qF "\"$1\":" "$example" || { echo "the example has no $1" >&2; exit 1; }
+    edits="$edits s/\"$1\": [^,]*/\"$1\": $2/;"
+    shift 2
+  done
+  sed "$edits" "$example"
+}
+
 # The example at its full size: 14 bands of 10,000 campaigns.
 expect_exit 0 "$PROGRAM" "$example"
 expect_text out 'from 0.075 to 0.3 W/cm²'
@@ -52,23 +63,23 @@ if command -v taskset > /dev/null; then
 fi
 
 # The same numbers as src/main.tests gets.
-sed 's/35000/1000/; s/125/110/' "$example" > short.json
+example_with start_periapsis_km 110 start_apoapsis_km 1000 > short.json
 expect_exit 0 "$PROGRAM" - -n 40 -b 0.05:0.1 -b 0.1:0.2 -b 0.5:0.6 --allow 10 < short.json
 expect_text out '0.5:0.6   0.092  0.108     13.7     14.4    17.50%  70.00%       0   12.50%'
 
 # The example, changed so that its advice would mislead without a warning or a hint.
-sed 's/"pass_scatter": 0.3/"pass_scatter": 0.15/; s/"campaign_scatter": 0.4/"campaign_scatter": 0.05/
-  s/125/106, "max_correction_km": 0.01/' "$example" > stiff.json
+example_with pass_scatter 0.15 campaign_scatter 0.05 start_periapsis_km 106 |
+  sed 's/"max_weeks"/"max_correction_km": 0.01, &/' > stiff.json
 expect_exit 0 "$PROGRAM" stiff.json
 expect_text out 'from 0.24 to 0.48 W/cm²'
 expect_text out 'Careful: in the median air most passes miss this band'
 expect_text out 'The failures were counted for a first pass at 106 km.'
 
-sed 's/"pass_scatter": 0.3/"pass_scatter": 0.03/' "$example" > calm.json
+example_with pass_scatter 0.03 > calm.json
 expect_exit 0 "$PROGRAM" calm.json -b 0.2:0.7
 expect_text out 'No pass may be hotter than 0.6 W/cm².'
 
-sed 's/0\.6/3/' "$example" > strong.json
+example_with heating_limit_w_cm2 3 > strong.json
 expect_exit 1 "$PROGRAM" strong.json
 expect_text out 'Other bands may do: try ones cooler than 0.15:0.6, with -b.'
 

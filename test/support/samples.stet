@@ -1,4 +1,5 @@
-// Missions for the tests to fly.
+// Missions for the tests to fly. To vary one, set its fields.
+import json
 import random { Rng }
 import /src/air { Air }
 import /src/bands { Band }
@@ -6,45 +7,60 @@ import /src/mission { Craft, Mission, Plan }
 
 pub const orbiter_json: [u8] = embed "../../examples/orbiter.json"
 
-// Returns the example's JSON, with each of these texts replaced by the one beside it.
-pub fn edited_json(edits: [(Str, Str)]) -> List<u8> {
-  var text = copy orbiter_json
-  for (from, to) in edits {
-    if not text.contains(from) { panic("the example doesn't have the text to replace") }
-    text = text.replace(from, to)
-  }
-
-  text
-}
-
 pub fn orbiter() -> Mission {
   mission.read(orbiter_json) catch _ { panic("the example is valid") }
 }
 
 // The example, cut short to some 15 laps.
-pub fn short_mission(edits: [(Str, Str)]) -> Mission {
-  text = edited_json([("35000", "1000"), ("125", "110")][..] + edits)
-  mission.read(text) catch _ { panic("the edits are valid") }
+pub fn short_mission() -> Mission {
+  var short = orbiter()
+  short.plan.start_periapsis_km = 110.0
+  short.plan.start_apoapsis_km = 1000.0
+  short
 }
 
 // Tight enough that all of overheating, the fuel and the deadline end some campaigns.
 pub fn tight_mission() -> Mission {
-  short_mission([("0.6", "0.35"), (`"fuel_kg": 25`, `"fuel_kg": 11.8`), ("36", "0.15")])
+  var tight = short_mission()
+  tight.craft.heating_limit_w_cm2 = 0.35
+  tight.craft.fuel_kg = 11.8
+  tight.plan.max_weeks = 0.15
+  tight
 }
 
 // The air stops where it's still hot, so corrections often reach its top.
 pub fn low_top() -> Mission {
-  short_mission([
-    (`"scale_height_km"`, `"top_km": 99, "scale_height_km"`),
-    (`"start_periapsis_km": 110`, `"start_periapsis_km": 97`),
-    ("0.6", "2"),
-    ("36", "0.5"),
-  ])
+  var low = short_mission()
+  low.craft.heating_limit_w_cm2 = 2.0
+  low.plan.start_periapsis_km = 97.0
+  low.plan.max_weeks = 0.5
+  low.air.top_km = 99.0
+  low
 }
 
-pub fn with_minimum(given: Mission, hours: F64) -> Mission {
-  Mission { ..given, plan: Plan { ..given.plan, min_lifetime_hours: hours } }
+// The example's craft in air that doesn't scatter, so a band's campaigns are all alike.
+pub fn steady_mission(plan: Plan) -> Mission {
+  var steady = Mission { ..orbiter(), plan }
+  steady.air.pass_scatter = 0.0
+  steady.air.campaign_scatter = 0.0
+  steady.air.persistence = 0.0
+  steady
 }
+
+pub fn with_minimum(take given: Mission, hours: F64) -> Mission {
+  given.plan.min_lifetime_hours = hours
+  given
+}
+
+// Returns a mission's JSON with one field set to this text, which may be no value that it can hold.
+pub fn json_with(given: Mission, field: Str, value: Str) -> Text {
+  (whole, label) = (json.encode(given), "\"{field}\":")
+  (before, some(rest)) = whole.cut_text(label) else panic("a mission has that field")
+  end = rest.find_in(value_ends) else panic("the field is in an object")
+  "{before}{label}{value}{rest[end..]}"
+}
+
+const value_ends = ascii_set(",}")
 
 // Draws a number from a range, evenly in the logarithm.
 pub fn between(edit rng: Rng, low: F64, high: F64) -> F32 {
