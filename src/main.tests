@@ -77,6 +77,42 @@ test "without bands it compares the usual ones, and a seed repeats its answer" w
   })
 }
 
+test "the usual bands have tops from 20% to 80% of the limit, and two bottoms each" with scenarios {
+  plan = Plan {
+    ..usual_plan,
+    start_periapsis_km: 104.0,
+    start_apoapsis_km: 730.0,
+    target_apoapsis_km: 550.0,
+  }
+
+  report = report_on(steady_mission(plan), "-n 1000")
+  expect report.lines()[2].starts_with("0.03:0.12 ")
+    and report.lines()[15].starts_with("0.24:0.48 ")
+  expect report == expected("usual_bands")
+}
+
+test "the first of two equal bands is recommended, and never one that didn't finish"
+    with scenarios {
+  options = "-n 1000 --allow 100 -b 0.6:0.9 -b 0.075:0.3 -b 0.075:0.3"
+  report = report_on(steady_mission(usual_plan), options)
+  expect report.lines()[2].ends_with("too risky") and report.lines()[3].ends_with("recommended")
+  expect report == expected("repeated_band")
+}
+
+test "a mission from standard input is flown with its own drag, impulse and top of the air"
+    with scenarios {
+  var given =
+    steady_mission(Plan { ..usual_plan, start_apoapsis_km: 2000.0, target_apoapsis_km: 440.0 })
+  given.craft.drag_coefficient = 1.9
+  given.craft.specific_impulse_s = 310.0
+  given.air.top_km = 170.0
+  with_tool(() => {
+    result = run_command("- --campaigns 1000 --band 0.075:0.3", input: json.encode(given))
+    expect result.stdout.contains("That takes 0.921 weeks and 5.6 kg of fuel")
+    expect result == CommandResult { stdout: expected("optional_fields") }
+  })
+}
+
 test "the report ends with the altitude that its failures were counted from" with scenarios {
   plan = Plan { ..usual_plan, start_periapsis_km: 112.5 }
   report = report_on(steady_mission(plan), "-n 1000 -b 0.075:0.6")
@@ -85,6 +121,12 @@ test "the report ends with the altitude that its failures were counted from" wit
 }
 
 // ---- Warnings
+
+test "it warns that too few campaigns may hide a share over the allowed one" with scenarios {
+  report = report_on(steady_mission(usual_plan), "-n 100 --allow 2.5 -b 0.075:0.3")
+  expect report.contains("Careful: with this many campaigns, its true share may be up to 2.635%.")
+  expect report == expected("small_sample")
+}
 
 test "it warns of a band that goes over the heating limit" with scenarios {
   plan = Plan { ..usual_plan, start_apoapsis_km: 3250.0 }
@@ -125,6 +167,16 @@ test "it exits with 1 if no band will do" with scenarios {
     expect result.stdout.contains("No band is recommended")
     expect not result.stdout.contains("How low")
   })
+}
+
+test "it refuses bands that finish, but fail too often in the air that a seed picks"
+    with scenarios {
+  var given = short_mission()
+  given.plan.start_periapsis_km = 115.0
+  given.plan.max_weeks = 10.0
+  report = report_on(given, "-n 2000 --seed 7 --allow 0.5 -b 0.3:0.5 -b 0.2:0.4", exit_code: 1)
+  expect report.contains("each failed in more than the allowed 0.5% of its campaigns.")
+  expect report == expected("seed_and_scatter")
 }
 
 test "a refusal says which way to look for other bands" with scenarios {
@@ -351,6 +403,18 @@ test "it exits with 2 for bad input" with scenarios {
     )
     result = run_command("short.json {option} {value}")
     expect result.exit_code == 2 and result.stdout == "" and result.stderr.contains(option)
+  })
+}
+
+test "a misspelled name, or a start above the air, is bad input that's named" with scenarios {
+  given = steady_mission(usual_plan)
+  (input, named) = each(
+    (json.encode(given).replace("persistence", "persistance"), "persistance"),
+    (samples.json_with(given, "start_periapsis_km", "200"), "start_periapsis_km"),
+  )
+  with_tool(() => {
+    result = run_command("-", input: input)
+    expect result.exit_code == 2 and result.stdout == "" and result.stderr.contains(named)
   })
 }
 
