@@ -5,13 +5,13 @@ import error
 import parallel
 import random { Rng }
 import /src/bands { Band }
-import /src/campaign { Campaign, Ending, ending_of, layer_of }
+import /src/campaign { Campaign, Ending, ending_of }
 import /src/fleet
 import /src/mission { Craft, Mission, Plan }
-import /src/pass { Approaches }
 import /src/quick_campaign { Course }
 import /src/quick_fleet
 import /src/row { lanes }
+import /src/solo { Lap }
 import /test/support/in_step
 import /test/support/samples { between }
 
@@ -27,14 +27,11 @@ data Snapshot { campaign: Campaign, heating: F32, hottest: F32 }
 
 // Returns the laps that the first campaign survives.
 fn history(mission: Mission, band: Band, seed: Int) -> List<Snapshot> {
-  var campaign = Campaign.new(mission, seed, 0), hottest: F32 = 0.0, laps = List<Snapshot>()
-  while campaign.ending() is none {
-    approach = campaign.approach(mission)
-    flown = pass.fly(Approaches.by(_ => approach), layer_of(mission)).get(0)
-    campaign = campaign.after_lap(flown, mission, band.aim())
+  var hottest: F32 = 0.0, laps = List<Snapshot>()
+  for Lap { flown, after } in solo.laps(mission, band, seed) {
     hottest = max(hottest, flown.heating)
-    if campaign.ending() is none | some(:finished) {
-      laps.push(Snapshot { campaign, heating: flown.heating, hottest })
+    if after.ending() is none | some(:finished) {
+      laps.push(Snapshot { campaign: after, heating: flown.heating, hottest })
     }
   }
 

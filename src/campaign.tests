@@ -1,6 +1,6 @@
 import random
 import ./bands { Band }
-import ./pass { Approaches }
+import ./solo
 import /test/support/samples
 
 const band = Band { low: 0.1, high: 0.4 }.aim()  // Its middle is 0.2.
@@ -131,14 +131,11 @@ test "no burn of a walk-out lowers the periapsis, in a generated mission" (seed:
   var rng = random.new(seed)
   (drawn, drawn_band) = samples.any_mission(edit rng, 30.0)
   mission = samples.with_minimum(drawn, samples.between(edit rng, 1.0, 999.0))
-  var campaign = Campaign.new(mission, seed, 0), has_begun = false
-  while campaign.ending() is none {
-    approach = campaign.approach(mission)
-    flown = pass.fly(Approaches.by(_ => approach), layer_of(mission)).get(0)
-    campaign = campaign.after_lap(flown, mission, drawn_band.aim())
-    has_begun = has_begun or campaign.is_walking_out()
-    if has_begun and campaign.ending() is none | some(:finished) {
-      expect campaign.orbit.periapsis >= flown.orbit.periapsis
+  var has_begun = false
+  for lap in solo.laps(mission, drawn_band, seed) {
+    has_begun = has_begun or lap.after.is_walking_out()
+    if has_begun and lap.after.ending() is none | some(:finished) {
+      expect lap.after.orbit.periapsis >= lap.flown.orbit.periapsis
     }
   }
 }

@@ -1,10 +1,9 @@
 // Turns a heating into an altitude. That takes the integrator, because on a small orbit the drag
 // pulls a craft well below its planned periapsis.
-import ./air { Weather }
-import ./campaign { Campaign, layer_of }
+import ./campaign { layer_of }
+import ./median
 import ./mission { Mission }
 import ./orbit { Orbit }
-import ./pass { Approaches }
 
 // Returns the lowest periapsis at which a pass through the median air doesn't crash, go over this
 // heating or leave fewer seconds of lifetime than this. It's the top of the air if every pass
@@ -24,10 +23,7 @@ pub fn lowest(heating: F32, apoapsis: F32, mission: Mission, lifetime: F32 = 0.0
 }
 
 fn is_gentle(heating: F32, lifetime: F32, orbit: Orbit, mission: Mission) -> Bool {
-  median = Weather { key: 0, counter: 0, bias: 0.0, scatter: 0.0 }
-  approach = Campaign { orbit, weather: median }.approach(mission)
-  layer = layer_of(mission)
-  flown = pass.fly(Approaches.by(_ => approach), layer).get(0)
+  (flown, layer) = (median.fly_pass(mission, orbit), layer_of(mission))
   layer.lets_out(flown.orbit)
     and flown.heating <= heating
     and not (layer.lifetime_after(flown) < lifetime)

@@ -1,11 +1,26 @@
-// Flies a band's campaign in the median air, to see whether the craft really keeps to that band.
+// Flights through the median air, which is the mission's air with no scatter of either kind.
 import ./air { Air }
 import ./bands { Band }
-import ./campaign { Campaign, layer_of }
+import ./campaign { Campaign }
 import ./mission { Mission }
-import ./pass { Approaches }
+import ./orbit { Orbit }
+import ./pass { Departure }
+import ./solo { Lap }
 
-// Says whether fewer than half of the passes are inside the band.
+// With no scatter, every seed gives the same air.
+const any_seed = 0
+
+fn without_scatter(given: Mission) -> Mission {
+  Mission { ..given, air: Air { ..given.air, pass_scatter: 0.0, campaign_scatter: 0.0 } }
+}
+
+// Flies one pass from this orbit, at the craft's starting mass.
+pub fn fly_pass(given: Mission, orbit: Orbit) -> Departure {
+  mission = without_scatter(given)
+  solo.fly_pass(Campaign { ..Campaign.new(mission, any_seed, 0), orbit }, mission)
+}
+
+// Says whether fewer than half of the passes are inside the band, when the craft steers by it.
 pub fn mostly_misses(mission: Mission, band: Band) -> Bool {
   Passes { inside, outside } = count_passes(mission, band)
   inside < outside
@@ -14,19 +29,17 @@ pub fn mostly_misses(mission: Mission, band: Band) -> Bool {
 data Passes { inside: Size = 0, outside: Size = 0 }
 
 // A walk-out leaves the band on purpose, so the passes after it has begun aren't counted.
-fn count_passes(given: Mission, band: Band) -> Passes {
-  mission = Mission { ..given, air: Air { ..given.air, pass_scatter: 0.0, campaign_scatter: 0.0 } }
+fn count_passes(mission: Mission, band: Band) -> Passes {
   aim = band.aim()
-  var campaign = Campaign.new(mission, 0, 0), passes = Passes {}
-  while campaign.ending() is none and not campaign.is_walking_out() {
-    approach = campaign.approach(mission)
-    flown = pass.fly(Approaches.by(_ => approach), layer_of(mission)).get(0)
-    campaign = campaign.after_lap(flown, mission, aim)
-    if aim.has(flown.heating) and campaign.ending() != :crashed {
+  var passes = Passes {}
+  for Lap { flown, after } in solo.laps(without_scatter(mission), band, any_seed) {
+    if aim.has(flown.heating) and after.ending() != :crashed {
       passes.inside += 1
     } else {
       passes.outside += 1
     }
+
+    if after.is_walking_out() { break }
   }
 
   passes
