@@ -7,7 +7,6 @@ import ./campaign { Ending }
 import ./choice { Current, Percent }
 import ./figures { amount }
 import ./mission { Mission }
-import ./quick_campaign { Course }
 import ./survey { Estimate }
 import ./trial { Tally, Trial }
 
@@ -38,27 +37,53 @@ pub fn run(
     identical(it.band, bands[at]) and it.tally.flown() == campaigns
   }
 
-  // Without corrections every band flies the same campaigns, so their estimates would only tie.
-  must_tie = bands.size > 1 and mission.plan.max_correction_km == 0.0
-  courses = bands.map(band => if must_tie { none } else { Course.of(mission, band) })
-  covered = List.filled_by(bands.size, at => at).filter(at => courses[at] is not none)
-  surveyed =
-    survey.run(mission, covered.map(at => bands[at]), courses.filter_map(it => it), seed, campaigns)
-  estimates = parallel.filled_by(bands.size, at => {
-    if covered.find(at) is some(place) { return surveyed[place] }
-    Estimate { tally: trial.run(mission, bands[at], seed, campaigns).tally }
-  })
-
-  tied = tied_for_quickest(estimates, allowed) + tied_with_worth(estimates, allowed, current)
+  findings = first_look(mission, bands, seed, campaigns)
+  tied = tied_for_quickest(findings, allowed) + tied_with_worth(findings, allowed, current)
   parallel.filled_by(bands.size, at => {
-    (band, estimate) = (bands[at], estimates[at])
-    course = courses[at] else return Trial { band, tally: estimate.tally }
-    if not tied.has(at) and settle(estimate, mission, band, course, seed) is some(tally) {
-      return Trial { band, tally }
-    }
+    band = bands[at]
+    match findings[at] {
+      :flown(tally) => Trial { band, tally }
+      :estimated(estimate) => {
+        if not tied.has(at) and settle(estimate, mission, band, seed) is some(tally) {
+          return Trial { band, tally }
+        }
 
-    trial.run(mission, band, seed, campaigns)
+        trial.run(mission, band, seed, campaigns)
+      }
+    }
   })
+}
+
+// What the first look at a band found. Only an estimate can need a second.
+type Finding = flown(Tally) | estimated(Estimate)
+
+fn Finding.tally(self) -> Tally {
+  match self {
+    :flown(tally) => tally
+    :estimated(estimate) => estimate.tally
+  }
+}
+
+// Estimates the bands that it can, and flies the others in full.
+fn first_look(mission: Mission, bands: [Band], seed: Int, campaigns: Size) -> List<Finding> {
+  claim result.size == bands.size and every it in result { it.tally().flown() == campaigns }
+
+  estimates: List<Estimate?> = if is_worth_estimating(mission, bands) {
+    survey.run(mission, bands, seed, campaigns)
+  } else {
+    List.filled(bands.size, none)
+  }
+
+  parallel.filled_by(bands.size, at => {
+    if estimates[at] is some(estimate) { return Finding.estimated(estimate) }
+    Finding.flown(trial.run(mission, bands[at], seed, campaigns).tally)
+  })
+}
+
+// Without corrections every band flies the same campaigns. The estimates of several bands would
+// only tie, and they'd be flown in full anyway.
+fn is_worth_estimating(mission: Mission, bands: [Band]) -> Bool {
+  bands.size == 1 or mission.plan.max_correction_km > 0.0
 }
 
 // The least and the most that a mean can be.
@@ -77,29 +102,38 @@ fn fuel_of(it: Estimate) -> Range {
   mean_range(it.tally.total_fuel, it.fuel_error, it.tally.finished)
 }
 
-// Returns the positions of the acceptable bands that could be the quickest.
-fn maybe_quickest(estimates: [Estimate], allowed: Percent) -> List<Int> {
-  acceptable = List
-    .filled_by(estimates.size, at => Int(at))
-    .filter(at => choice.is_acceptable(estimates[at].tally, allowed))
-  to_beat = acceptable.map(at => weeks_of(estimates[at]).high).min() else return []
-  acceptable.filter(at => weeks_of(estimates[at]).low <= to_beat)
+fn Finding.weeks(self) -> Range {
+  match self {
+    :flown(tally) => mean_range(tally.total_weeks, 0.0, tally.finished)
+    :estimated(estimate) => weeks_of(estimate)
+  }
 }
 
-// Returns those positions if there are several.
-fn tied_for_quickest(estimates: [Estimate], allowed: Percent) -> List<Int> {
-  rivals = maybe_quickest(estimates, allowed)
+// Returns the positions of the acceptable bands that could be the quickest.
+fn maybe_quickest(findings: [Finding], allowed: Percent) -> List<Int> {
+  acceptable = List
+    .filled_by(findings.size, at => Int(at))
+    .filter(at => choice.is_acceptable(findings[at].tally(), allowed))
+  to_beat = acceptable.map(at => findings[at].weeks().high).min() else return []
+  acceptable.filter(at => findings[at].weeks().low <= to_beat)
+}
+
+// Returns the positions of the bands that need full flights to tell which of them is the quickest.
+// It's empty if only one band could be.
+fn tied_for_quickest(findings: [Finding], allowed: Percent) -> List<Int> {
+  rivals = maybe_quickest(findings, allowed)
   if rivals.size > 1 { rivals } else { [] }
 }
 
-// Returns those whose saving could be on either side of what a change is worth, and then the
-// current band's position, if there are any.
-fn tied_with_worth(estimates: [Estimate], allowed: Percent, current: Current?) -> List<Int> {
+// Returns the positions of the bands that need full flights to tell whether to stay or to change.
+// They're each band that could be the quickest and whose saving could be on either side of what a
+// change is worth, and then the current band. It's empty if no saving is that close.
+fn tied_with_worth(findings: [Finding], allowed: Percent, current: Current?) -> List<Int> {
   now = current else return []
-  if not choice.is_acceptable(estimates[now.at].tally, allowed) { return [] }
-  from = weeks_of(estimates[now.at])
-  rivals = maybe_quickest(estimates, allowed).filter(at => {
-    to = weeks_of(estimates[at])
+  if not choice.is_acceptable(findings[now.at].tally(), allowed) { return [] }
+  from = findings[now.at].weeks()
+  rivals = maybe_quickest(findings, allowed).filter(at => {
+    to = findings[at].weeks()
     at != now.at and from.low - to.high <= now.worth < from.high - to.low
   })
 
@@ -113,7 +147,7 @@ fn is_settled(estimate: Estimate) -> Bool {
 }
 
 // Returns a tally whose means print as the true ones do, or none if that takes every campaign.
-fn settle(estimate: Estimate, mission: Mission, band: Band, course: Course, seed: Int) -> Tally? {
+fn settle(estimate: Estimate, mission: Mission, band: Band, seed: Int) -> Tally? {
   // A sample only corrects the means, and is never counted.
   claim if result is some(tally) {
     every ending: Ending { tally.count(ending) == estimate.tally.count(ending) }
@@ -125,7 +159,8 @@ fn settle(estimate: Estimate, mission: Mission, band: Band, course: Course, seed
   // direction. Flying a sample both ways shows what the mean error really is.
   var sample = first_sample
   while sample <= estimate.tally.flown() / 3 {
-    quick = survey.run(mission, [band], [course], seed, sample)[0].tally
+    quick =
+      survey.run(mission, [band], seed, sample)[0]?.tally else panic("it was estimated before")
     if quick.finished >= min_finished {
       better = corrected(estimate, quick, trial.run(mission, band, seed, sample).tally)
       if is_settled(better) { return better.tally }

@@ -23,7 +23,7 @@ test "the report is the one from flying every campaign in full" {
   expect_same_report(mission, [over_the_limit][..] + bands.spread_below(0.6), 3, each(1, 100), 20)
 }
 
-test "so is the report on a generated mission" (seed: Int) {
+test "the report on a generated mission is the one from full flights" (seed: Int) {
   var rng = random.new(seed)
   (mission, drawn) = samples.any_likely_mission(edit rng, 40.0)
   all = [drawn, Band { ..drawn, high: drawn.high * samples.between(edit rng, 1.0, 2.0) }]
@@ -31,7 +31,7 @@ test "so is the report on a generated mission" (seed: Int) {
 }
 
 // The air is very thin and is given far below the passes, so ln of its density rounds coarsely.
-test "so it is when roundings all lean one way, in a pass that's just over the limit" {
+test "a pass that's just over the limit overheats, even when its roundings all lean one way" {
   thin = Mission {
     craft: Craft {
       mass_kg: 284.52655,
@@ -97,6 +97,11 @@ fn estimate_of(weeks: F64, fuel: F64, overheated: Size = 0) -> Estimate {
   Estimate { tally, weeks_error: 0.1, fuel_error: 0.1 }
 }
 
+// A band whose mean may be 0.01 weeks to either side of this.
+fn about(weeks: F64, overheated: Size = 0) -> Finding {
+  :estimated(estimate_of(weeks, 1.0, overheated))
+}
+
 test "a mean is settled once its whole range prints the same" {
   expect is_settled(estimate_of(15.13, 13.87))
   expect not is_settled(estimate_of(15.145, 13.87))
@@ -105,19 +110,25 @@ test "a mean is settled once its whole range prints the same" {
 }
 
 test "only acceptable bands can tie for the quickest" {
-  (quick, near, slow) = (estimate_of(15.0, 1.0), estimate_of(15.015, 1.0), estimate_of(15.03, 1.0))
+  (quick, near, slow) = (about(15.0), about(15.015), about(15.03))
   expect tied_for_quickest([near, slow, quick], 1) == [0, 2]
-  expect tied_for_quickest([quick, slow, estimate_of(15.0, 1.0, overheated: 1)], 1).is_empty()
+  expect tied_for_quickest([quick, slow, about(15.0, overheated: 1)], 1).is_empty()
+}
+
+test "a band that was flown in full ties with an estimate that could be as quick" {
+  flown = Finding.flown(estimate_of(15.0, 1.0).tally)
+  expect tied_for_quickest([flown, about(15.005)], 1) == [0, 1]
+  expect tied_for_quickest([flown, about(15.015)], 1).is_empty()
 }
 
 test "only a saving that could be on either side of what a change is worth needs full flights" {
-  all = [estimate_of(17.0, 1.0), estimate_of(15.0, 1.0), estimate_of(16.0, 1.0)]
+  all = [about(17.0), about(15.0), about(16.0)]
   expect tied_with_worth(all, 1, Current { at: 0, worth: each(1.985, 2.0, 2.015) }) == [1, 0]
   expect tied_with_worth(all, 1, Current { at: 0, worth: each(1.0, 1.975, 2.025) }).is_empty()
 }
 
-test "it needs none if there's no current band, or that's the quickest or too risky" {
-  all = [estimate_of(15.0, 1.0), estimate_of(16.0, 1.0, overheated: 1)]
+test "no saving needs full flights if there's no current band, or it's the quickest or too risky" {
+  all = [about(15.0), about(16.0, overheated: 1)]
   expect tied_with_worth(all, 1, none).is_empty()
   expect tied_with_worth(all, 1, Current { at: 0, worth: 0.0 }).is_empty()
   expect tied_with_worth(all, 1, Current { at: 1, worth: 1.0 }).is_empty()
@@ -126,15 +137,14 @@ test "it needs none if there's no current band, or that's the quickest or too ri
 test "a sample settles a mean whose bound is too wide, unless it's far too wide" {
   set_time_limit(120s)
   mission = samples.short_mission()
-  course = Course.of(mission, band) else panic("it's covered")
-  estimate = survey.run(mission, [band], [course], 1, 3 * first_sample)[0]
+  estimate = survey.run(mission, [band], 1, 3 * first_sample)[0] else panic("it's covered")
   (full, finished) =
     (trial.run(mission, band, 1, 3 * first_sample).tally, F64(estimate.tally.finished))
 
   wide = Estimate { ..estimate, fuel_error: 0.051 * finished }
-  settled = settle(wide, mission, band, course, 1) else panic("the sample narrows it enough")
+  settled = settle(wide, mission, band, 1) else panic("the sample narrows it enough")
   expect (settled.total_fuel - full.total_fuel).abs() < 0.18 * estimate.fuel_error
   expect (settled.total_weeks - full.total_weeks).abs()
     < (estimate.tally.total_weeks - full.total_weeks).abs()
-  expect settle(Estimate { ..estimate, fuel_error: finished }, mission, band, course, 1) is none
+  expect settle(Estimate { ..estimate, fuel_error: finished }, mission, band, 1) is none
 }

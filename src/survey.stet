@@ -88,18 +88,30 @@ fn join(edit all: [Sums], later: [Sums]) {
   for at, sums in later { all[at].join(sums) }
 }
 
-// Returns an estimate for each band, whose course is at the same position.
-pub fn run(
-  mission: Mission,
-  bands: [Band],
-  courses: [Course],
-  seed: Int,
-  campaigns: Size,
-) -> List<Estimate> {
-  require bands.size == courses.size
+// A band that can be estimated, and its position among those that were given.
+data Covered { at: Size, band: Band, course: Course }
 
-  claim result.size == bands.size and every it in result { it.tally.flown() == campaigns }
+fn covered_among(bands: [Band], mission: Mission) -> List<Covered> {
+  var covered = List<Covered>()
+  for at, band in bands {
+    if Course.of(mission, band) is some(course) { covered.push(Covered { at, band, course }) }
+  }
 
-  if bands.is_empty() { return [] }
-  fly_all(mission, bands, courses, seed, campaigns).map(sums => Estimate.of(sums))
+  covered
+}
+
+// Returns each band's estimate, or none for a band that can't be estimated.
+pub fn run(mission: Mission, bands: [Band], seed: Int, campaigns: Size) -> List<Estimate?> {
+  claim result.size == bands.size
+  claim every it in result {
+    if it is some(estimate) { estimate.tally.flown() == campaigns }
+  }
+
+  var estimates: List<Estimate?> = List.filled(bands.size, none)
+  covered = covered_among(bands, mission)
+  if covered.is_empty() { return estimates }
+
+  all = fly_all(mission, covered.map(it => it.band), covered.map(it => it.course), seed, campaigns)
+  for place, sums in all { estimates[covered[place].at] = Estimate.of(sums) }
+  estimates
 }

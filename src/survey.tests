@@ -2,12 +2,10 @@ import random
 import /test/support/samples
 
 fn expect_agreement(mission: Mission, all: [Band], seed: Int, campaigns: Int) {
-  covered = all.filter(band => Course.of(mission, band) is not none)
-  courses = covered.filter_map(band => Course.of(mission, band))
-  for at, Estimate { tally, weeks_error, fuel_error } in run(
-    mission, covered, courses, seed, campaigns,
-  ) {
-    full = trial.run(mission, covered[at], seed, campaigns).tally
+  for at, estimate in run(mission, all, seed, campaigns) {
+    expect (estimate is none) == (Course.of(mission, all[at]) is none)
+    Estimate { tally, weeks_error, fuel_error } = estimate else continue
+    full = trial.run(mission, all[at], seed, campaigns).tally
     expect Tally { ..tally, total_weeks: full.total_weeks, total_fuel: full.total_fuel } == full
 
     // The two add up their campaigns in different orders.
@@ -23,7 +21,9 @@ test "a survey has the counts and the worst cases of flying every campaign in fu
   expect_agreement(mission, all, 7, each(1, min_batch, 3 * min_batch + 5))
 }
 
-test "so has a survey of a generated mission" (seed: Int) {
+test "a survey of a generated mission has the counts and the worst cases of full flights" (
+  seed: Int,
+) {
   var rng = random.new(seed)
   (mission, band) = samples.any_likely_mission(edit rng, 40.0)
   expect_agreement(mission, [band, Band { ..band, high: 1.5 * band.high }], seed, lanes)
