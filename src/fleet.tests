@@ -54,7 +54,7 @@ test "whole campaigns agree with a plain model" {
   }
 }
 
-test "so do campaigns that walk out" {
+test "campaigns that walk out agree with a plain model" {
   set_time_limit(120s)
   var given = samples.with_minimum(short_mission(), each(6.0, 48.0))
   given.plan.target_apoapsis_km = 300.0

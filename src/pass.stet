@@ -24,7 +24,7 @@ const planned_steps = 25
 const depth_in_scale_heights: F32 = 10.0
 
 // Turns kg/m³ × (km/s)³ into the heating ½ρv³, in W/cm².
-const heating_factor: F32 = 5e4
+pub const heating_factor: F32 = 5e4
 
 const log2_e: F32 = 1.442695
 

@@ -13,6 +13,7 @@ import ./campaign {
 }
 import ./mission { Mission }
 import ./orbit { Orbit, mars_gravity, mars_radius }
+import ./pass { heating_factor }
 import ./quick_pass { Ellipse, Weights }
 import ./row { Lane, Mask, Row, lanes, rounder, zeros }
 
@@ -20,9 +21,13 @@ import ./row { Lane, Mask, Row, lanes, rounder, zeros }
 // thin air whose density is given far from the passes, where they reach 1.4e-5 once in a billion.
 pub const noise: F32 = 2e-5
 
-// Above this many km, an F32's altitudes are twice as far apart, and again above twice this.
+// Above this many km, an F32's altitudes are twice as far apart. They are again above twice this,
+// which the bounds don't allow for.
 const coarse_altitude = 128.0
-const coarse_rounding = 7.63e-6  // km
+const coarse_rounding = 7.63e-6  // km, which is half of the gap between two of them
+const max_altitude = 2.0 * coarse_altitude
+
+const meters_per_km = 1000.0
 
 // A campaign flies on until it's this far over its time or its fuel, so that it's clearly over.
 const overrun: F32 = 1.001
@@ -79,38 +84,27 @@ pub fn Course.of(mission: Mission, band: Band) -> Course? {
 
   claim if mission.plan.min_lifetime_hours > 0.0 { result is none }
 
-  Mission { craft, air, plan } = mission
   altitude = reference_altitude(mission, band)
+  if mission.plan.has_walk_out() or not bounds_hold(mission, band, altitude) { return none }
+
+  Mission { craft, air, plan } = mission
   (radius, scale_height) = (mars_radius + altitude, F64(air.scale_height_km))
-  speed = (mars_gravity / radius).sqrt()
-  density = band.middle() / (5e4 * speed.powi(3))
-
-  is_covered = 0.0 < altitude < 2.0 * coarse_altitude
-    and quick_pass.min_scale_height <= scale_height / radius <= quick_pass.max_scale_height
-    and 1e-10 <= density <= 1e-4
-    and air.at_altitude_km <= 2.0 * coarse_altitude
-    and air.fresh_scatter() >= 0.01
-    and max(air.pass_scatter, air.campaign_scatter) <= 1.0
-    and 3.0 * craft.fuel_kg <= 2.0 * craft.mass_kg
-    and band.middle() < craft.heating_limit_w_cm2
-    and not plan.has_walk_out()
-  if not is_covered { return none }
-
-  drag = 1000.0 * F64(craft.drag_coefficient) * craft.area_m2 / craft.mass_kg
+  (speed, density) = (circular_speed(altitude), reference_density(band, altitude))
+  drag = meters_per_km * F64(craft.drag_coefficient) * craft.area_m2 / craft.mass_kg
   exhaust_speed = craft.specific_impulse_s * standard_gravity
   start = Orbit { periapsis: plan.start_periapsis_km, apoapsis: plan.start_apoapsis_km }
   range = quick_pass.max_radius_change * radius
-  ceiling = min(air.top_km - quick_pass.min_depth * scale_height, 2.0 * coarse_altitude)
-  reach = plan.max_correction_km / radius
-  burn_error = 4e-6 + reach * (0.025 + reach)
+  ceiling = min(air.top_km - quick_pass.min_depth * scale_height, max_altitude)
   max_burn = -(-F64(craft.fuel_kg) / craft.mass_kg).log1p()
 
-  // Roundings add up to a square root, and `noise` plus this for each lap is a line above it. But
-  // the largest correction is rounded the same way each time, unless it's a round number. That can
-  // be by a whole rounding, and gets a quarter more, so that no bound is ever nearly reached.
-  jitter = 2.4e-5 / (scale_height * scale_height)
-  is_round = plan.max_correction_km + 128.0 - 128.0 == plan.max_correction_km
-  steady_jitter = 3e-8 + if is_round { 0.0 } else { 1.25 * coarse_rounding / scale_height }
+  // The bounds below were fitted and not derived, and checks/estimates.stet holds them. The
+  // formulas for a burn and a period are series in a correction's share of the radius, so each of
+  // their errors has a part for rounding, and a part that grows with the largest such share.
+  reach = plan.max_correction_km / radius
+  burn_error = 4e-6 + reach * (0.025 + reach)
+  period_error = 5e-7 + 0.15 * reach * reach
+  bias = 2e-6 + burn_error * max_burn
+  jitter = Jitter.of(plan.max_correction_km, scale_height)
 
   Course {
     altitude: F32(altitude),
@@ -133,18 +127,78 @@ pub fn Course.of(mission: Mission, band: Band) -> Course? {
     target_closeness: closeness_of(plan.target_apoapsis_km, radius),
     top_height: F32((air.top_km - altitude) / scale_height),
     top_closeness: closeness_of(air.top_km, radius),
+
+    // A pass has to be near the reference radius, and clear of the ground and the top of the air.
     min_height: F32(max(-range, 2.0 * scale_height - altitude) / scale_height),
     max_height: F32(min(range, ceiling - altitude) / scale_height),
 
     // A sink is only rounded at random if the weather varies it by as much as a rounding.
     min_sink: F32(coarse_rounding / (scale_height * air.fresh_scatter())),
-    fine_jitter: F32(0.25 * jitter + steady_jitter),
-    coarse_jitter: F32(jitter + steady_jitter),
+    fine_jitter: F32(jitter.fine),
+    coarse_jitter: F32(jitter.coarse),
     coarse_height: F32((coarse_altitude - altitude) / scale_height),
     burn_error: F32(burn_error),
-    period_error: F32(5e-7 + 0.15 * reach * reach),
-    bias: F32(2e-6 + burn_error * max_burn),
+    period_error: F32(period_error),
+    bias: F32(bias),
   }
+}
+
+// Says whether the bounds hold for a mission and a band, given their reference altitude.
+fn bounds_hold(mission: Mission, band: Band, altitude: F64) -> Bool {
+  Mission { craft, air, .. } = mission
+
+  // The three steps were only fitted to this range of scale heights.
+  scale_height = F64(air.scale_height_km) / (mars_radius + altitude)
+  fits_the_steps = quick_pass.min_scale_height <= scale_height <= quick_pass.max_scale_height
+
+  // The passes are above the ground, and low enough to round by `coarse_rounding` at most.
+  altitudes_round_finely = 0.0 < altitude < max_altitude
+
+  // A full flight works out ln of a density from the altitude that the air is given at. It rounds
+  // more coarsely the larger those are, and `noise` is only checked this far.
+  densities_round_finely =
+    1e-10 <= reference_density(band, altitude) <= 1e-4 and air.at_altitude_km <= max_altitude
+
+  // In air that hardly changes, each pass would be rounded as the last one was.
+  roundings_are_independent = air.fresh_scatter() >= 0.01
+
+  // An estimate draws its weather with quicker functions, whose error grows with the scatter.
+  weather_is_close = max(air.pass_scatter, air.campaign_scatter) <= 1.0
+
+  // A full flight subtracts the fuel used from the mass, which loses digits if little is left.
+  keeps_a_third_of_its_mass = 3.0 * craft.fuel_kg <= 2.0 * craft.mass_kg
+
+  // An estimate starts as if from a pass at the band's middle, and would stop if that overheated.
+  starts_cool = band.middle() < craft.heating_limit_w_cm2
+
+  fits_the_steps
+    and altitudes_round_finely
+    and densities_round_finely
+    and roundings_are_independent
+    and weather_is_close
+    and keeps_a_third_of_its_mass
+    and starts_cool
+}
+
+// What the rounding of a lap's periapsis adds to the drift, below `coarse_altitude` and above it.
+data Jitter { fine: F64, coarse: F64 }
+
+// Roundings add up to a square root, and `noise` plus `random` for each lap is a line above it.
+// That goes as the rounding's square, so it's a quarter as much where altitudes are half as far
+// apart.
+//
+// But the largest correction is rounded the same way each time, unless it's a round number. That
+// can be by a whole rounding, and gets a quarter more, so that no bound is ever nearly reached.
+fn Jitter.of(max_correction_km: F32, scale_height: F64) -> Jitter {
+  random = 2.4e-5 / (scale_height * scale_height)
+  steady = 3e-8
+    + if is_round(max_correction_km) { 0.0 } else { 1.25 * coarse_rounding / scale_height }
+  Jitter { fine: 0.25 * random + steady, coarse: random + steady }
+}
+
+// Says whether a correction loses nothing to rounding when it's added to a coarse altitude.
+fn is_round(correction_km: F32) -> Bool {
+  correction_km + F32(coarse_altitude) - F32(coarse_altitude) == correction_km
 }
 
 // The speed depends on the altitude, but so little that each round gains two digits.
@@ -152,13 +206,19 @@ fn reference_altitude(mission: Mission, band: Band) -> F64 {
   air = mission.air
   var altitude = 0.0
   for _ in 0..6 {
-    speed = (mars_gravity / (mars_radius + altitude)).sqrt()
-    log_density = (band.middle() / (5e4 * speed.powi(3))).ln()
+    log_density = reference_density(band, altitude).ln()
     altitude = air.at_altitude_km + air.scale_height_km * (air.density_kg_m3.ln() - log_density)
   }
 
   altitude
 }
+
+// Returns the density that gives a circular orbit at this altitude the band's middle heating.
+fn reference_density(band: Band, altitude: F64) -> F64 {
+  band.middle() / (heating_factor * circular_speed(altitude).powi(3))
+}
+
+fn circular_speed(altitude: F64) -> F64 { (mars_gravity / (mars_radius + altitude)).sqrt() }
 
 fn closeness_of(apoapsis: F32, radius: F64) -> F32 {
   F32(0.5 * radius / (mars_radius + F64(apoapsis)))

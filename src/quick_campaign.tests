@@ -60,7 +60,7 @@ test "the heat, orbit, fuel and time are within their bounds at every lap of the
   expect in_step.compare(samples.orbiter(), Band { low: 0.075, high: 0.3 }, 1) > 300 * lanes
 }
 
-test "so they are in a generated mission" (seed: Int) {
+test "the heat, orbit, fuel and time are within their bounds in a generated mission" (seed: Int) {
   var rng = random.new(seed)
   (mission, band) = samples.any_likely_mission(edit rng, 100.0)
   _ = in_step.compare(mission, band, seed)
@@ -100,6 +100,9 @@ test "a mission with a walk-out isn't estimated" {
   given = samples.with_minimum(samples.orbiter(), each(1e-60, 48.0))
   expect Course.of(given, Band { low: 0.1, high: 0.4 }) is none
 }
+
+expect is_round(0.0) and is_round(3.0) and is_round(0.25) and is_round(100.0)
+expect not is_round(0.01) and not is_round(1e-6)
 
 test "the quick exponential is close to the library's" {
   for i in -2000..=2000 {

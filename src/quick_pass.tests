@@ -78,7 +78,7 @@ test "three steps are within their bounds of the full integrator" (seed: Int) {
   _ = compare_passes(edit rng)
 }
 
-test "most of those passes are gentle enough to compare" {
+test "most of the drawn passes are gentle enough to compare" {
   var rng = random.new(1), compared = 0
   for _ in 0..500 { compared += compare_passes(edit rng) }
   expect compared > 300 * lanes
