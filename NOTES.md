@@ -11,7 +11,8 @@ None.
 3. Once a campaign's walk-out has begun, no burn of it ever lowers the periapsis.
 4. A single pass agrees with a plain integrator, within tolerance.
 5. The same mission and seed give the same answer, and every band meets the same atmospheres. A
-   band's numbers don't depend on the lanes, the number of cores, or whether a current band is named.
+   campaign doesn't depend on its lane, its neighbors or the number of cores, and naming a current
+   band changes no band's numbers.
 6. The report is the one that flying every campaign in full would give. Campaigns may be estimated,
    but any known difference from full flights is a bug. So a change to the rules in
    src/campaign.stet needs the same change in src/quick_campaign.stet, or else the missions that it
@@ -21,8 +22,8 @@ None.
    The advice says that the current band is too risky exactly when its row does.
 8. A saving of `--worth` weeks or less is never the reason for a change of band.
 9. A band that goes over the heating limit is never recommended without its warning.
-10. No printed altitude that's inside the air is low enough to crash or overheat in the median air,
-    and no such "no lower than" leaves less than the minimum lifetime there.
+10. No printed "no lower than" that's inside the air leaves less than the minimum lifetime in the
+    median air.
 
 ## Other rules
 ### Input
@@ -41,18 +42,17 @@ None.
   band that takes less fuel.
 
 ### The report
-- A band's weeks and fuel cover only its campaigns that finished, and the fuel includes the last
-  burn and any walk-out.
+- A band's weeks and fuel include any walk-out, and its fuel includes the last burn.
 - A band is judged by the share of failures that was seen. The warning that its true share could be
   over the allowed one goes by Wilson's bound, at 95%.
 - The campaign in the median air counts the pass whose lifetime begins the walk-out, and its last
   pass even if that fails. One that overheats is inside a band whose top is higher still. Exactly
   half inside gets no warning.
 - The walk-out's line says "hours" even for 1.
-- The altitudes are for the craft's starting mass.
 - Each altitude is rounded up to a tenth of a km, and stops at the heating limit even if the band
-  doesn't. It's for the apoapsis beside it, which is rounded to a km, and never into the air.
-  `walk-out` and `-` go by the rounded numbers.
+  doesn't. None that's inside the air is low enough to crash or overheat in the median air. Each is
+  for the apoapsis beside it, which is rounded to a km, and never into the air. `walk-out` and `-`
+  go by the rounded numbers.
 - The last line gives `start_periapsis_km` as it was flown, which is to an F32's seven digits or so,
   with no exponent or trailing zeros.
 - The hint after a refusal may name the current band. It counts overheated and crashed apart, though

@@ -2,7 +2,8 @@
 # Runs the built program, whose vector code the other tests only run a lane at a time.
 set -eu
 
-example=$(dirname "$0")/../examples/orbiter.json
+top=$(dirname "$0")/..
+example=$top/examples/orbiter.json
 
 # Runs a command, saves what it prints in the files out and err, and checks its exit code.
 expect_exit() {
@@ -31,26 +32,38 @@ example_with() {
   sed "$edits" "$example"
 }
 
+# Sets `arguments` to those of README.md's Nth command, and saves what it's shown to print in the
+# file shown.
+read_example() {
+  awk -v n="$1" '/^```/ { inside = 0 } inside { print } /^```console/ { inside = ++seen == n }' \
+    "$top/README.md" > block
+  arguments=$(sed -n '1s|^\$ tmp/skim ||p' block)
+  sed 1d block > shown
+  [ -s shown ] || { echo "README.md has no example $1"; exit 1; }
+}
+
 # The example at its full size: 14 bands of 10,000 campaigns.
 expect_exit 0 "$PROGRAM" "$example"
 expect_text out 'from 0.075 to 0.3 W/cm²'
 mv out whole
 
-# README.md's example of a walk-out prints what it shows.
-top=$(dirname "$0")/..
-walk_out="$top/examples/low_orbit.json"
-bands=$(sed -n 's|^    tmp/skim examples/low_orbit.json ||p' "$top/README.md")
-expect_exit 0 "$PROGRAM" "$walk_out" $bands
-sed -n '/^That prints:/,/^The /s/^    //p' "$top/README.md" > shown
-grep . out | diff shown -
+# README.md's commands print what it shows. They name their files from the project's top.
+cp -R "$top/examples" .
+read_example 1
+expect_exit 0 "$PROGRAM" $arguments
+diff shown out
+
+read_example 2
+walk_out=$arguments
+expect_exit 0 "$PROGRAM" $walk_out
+diff shown out
 mv out walked
 
-# So does its example of staying with the current band.
-options=$(sed -n '/--current/s|^    tmp/skim examples/orbiter.json ||p' "$top/README.md")
-expect_exit 0 "$PROGRAM" "$example" $options
-sed -n '/^Its report begins:/,/^A change /s/^    //p' "$top/README.md" > shown
-sed '/^It failed/q' out | grep . | diff shown -
-expect_exit 0 "$PROGRAM" "$example" $options --worth 0.5
+# It only shows how the third one's report begins.
+read_example 3
+expect_exit 0 "$PROGRAM" $arguments
+sed '/^It failed/q' out | diff shown -
+expect_exit 0 "$PROGRAM" $arguments --worth 0.5
 expect_text out 'Change from the current band, 0.07:0.29.'
 
 # One core gives the same answer as all of them.
@@ -58,7 +71,7 @@ if command -v taskset > /dev/null; then
   core=$(taskset -cp $$ | sed 's/.*: //; s/[-,].*//')
   expect_exit 0 taskset -c "$core" "$PROGRAM" "$example"
   diff whole out
-  expect_exit 0 taskset -c "$core" "$PROGRAM" "$walk_out" $bands
+  expect_exit 0 taskset -c "$core" "$PROGRAM" $walk_out
   diff walked out
 fi
 
